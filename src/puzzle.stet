@@ -1,0 +1,136 @@
+// A puzzle that's fair to the reader. `Draft.checked` is the only way to make one.
+import ./camera { Station, max_stations }
+import ./evidence { Photo, proves_before }
+
+// An object that changes in only one direction.
+pub type Prop = candles | cake | scarf | balloons | lemonade | painting | presents
+
+pub type Level = easy | medium | hard
+
+// A proposed puzzle, which may break any rule.
+pub data Draft {
+  level: Level,
+  props: List<Prop>,     // what stands at each station
+  photos: List<Photo>,   // in the order in which they were taken
+  clues: List<Station>,  // which object links each photo to the next
+  places: List<Int>,     // where each photo is on the sheet, from 0 for the one that's lettered A
+}
+
+pub type Puzzle {
+  pub readonly level: Level,
+  pub readonly props: List<Prop>,
+  pub readonly photos: List<Photo>,
+  pub readonly clues: List<Station>,
+  pub readonly places: List<Int>,
+}
+  claim @props.size <= max_stations
+  claim evidence.is_one_way(@photos, @props.size)
+  // The key links each photo to the next by a change that's in full view in both.
+  claim @clues.size == @photos.size - 1
+  claim every i in 1..@photos.size { proves_before(@clues[i - 1], @photos[i - 1], @photos[i]) }
+  // Above the easy level, every object leaves a gap in the story.
+  claim if @level != :easy {
+    every station in 0..@props.size { not evidence.tells_whole_story(station, @photos) }
+  }
+  // Every photo hides an object, and shows no object in part.
+  claim every photo in @photos {
+    any station in 0..@props.size { photo.view.hides(station) }
+  }
+  claim every photo in @photos, station in 0..@props.size {
+    photo.view.shows(station) or photo.view.hides(station)
+  }
+  // Each photo has its own place on the sheet, and those aren't in order or in reverse.
+  claim evidence.is_ranking(@places, @photos.size)
+  claim any i in 0..@places.size { @places[i] != i }
+  claim any i in 0..@places.size { @places[i] != @places.size - 1 - i }
+
+// The rule that a draft breaks.
+pub type Flaw =
+  | too_many_props
+  | runs_backward
+  | missing_link
+  | one_object_is_enough
+  | nothing_hidden
+  | half_hidden
+  | not_shuffled
+
+pub fn Draft.checked(take self) -> Puzzle {
+  claim if succeeds { result.level == old @level }
+
+  Draft { level, props, photos, clues, places } = take self
+  if props.size > max_stations { fail Flaw.too_many_props }
+  if not evidence.runs_forward(photos, props.size) { fail Flaw.runs_backward }
+  if not links_all(clues, photos) { fail Flaw.missing_link }
+  for station in 0..props.size {
+    if level != :easy and evidence.tells_whole_story(station, photos) {
+      fail Flaw.one_object_is_enough
+    }
+  }
+
+  if not photos.all(photo => hides_something(photo, props.size)) { fail Flaw.nothing_hidden }
+  if not photos.all(photo => is_clear_cut(photo, props.size)) { fail Flaw.half_hidden }
+  if not is_shuffle(places, photos.size) { fail Flaw.not_shuffled }
+
+  Puzzle { level, props, photos, clues, places }
+}
+
+fn links_all(clues: [Station], photos: [Photo]) -> Bool {
+  claim if result { clues.size == photos.size - 1 }
+  claim if result {
+    every i in 1..photos.size { proves_before(clues[i - 1], photos[i - 1], photos[i]) }
+  }
+
+  if clues.size != photos.size - 1 { return false }
+  for i in 1..photos.size {
+    if not proves_before(clues[i - 1], photos[i - 1], photos[i]) { return false }
+  }
+
+  true
+}
+
+fn hides_something(photo: Photo, station_count: Size) -> Bool {
+  require station_count <= max_stations
+  claim result == any station in 0..station_count { photo.view.hides(station) }
+
+  for station in 0..station_count {
+    if photo.view.hides(station) { return true }
+  }
+
+  false
+}
+
+fn is_clear_cut(photo: Photo, station_count: Size) -> Bool {
+  require station_count <= max_stations
+  claim result
+    == every station in 0..station_count { photo.view.shows(station) or photo.view.hides(station) }
+
+  for station in 0..station_count {
+    if not photo.view.shows(station) and not photo.view.hides(station) { return false }
+  }
+
+  true
+}
+
+fn is_shuffle(places: [Int], photo_count: Size) -> Bool {
+  claim if result { evidence.is_ranking(places, photo_count) }
+  claim if result {
+    any i in 0..places.size { places[i] != i }
+  }
+
+  claim if result {
+    any i in 0..places.size { places[i] != places.size - 1 - i }
+  }
+
+  if places.size != photo_count { return false }
+  var is_in_order = true, is_reversed = true
+  for i, place in places {
+    invariant is_in_order == every done in 0..i { places[done] == done }
+    invariant is_reversed == every done in 0..i { places[done] == photo_count - 1 - done }
+
+    if not (0 <= place < photo_count) or places[..i].has(place) { return false }
+    if place != i { is_in_order = false }
+    if place != photo_count - 1 - i { is_reversed = false }
+  }
+
+  not is_in_order and not is_reversed
+}
