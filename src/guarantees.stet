@@ -1,0 +1,63 @@
+// What a Puzzle's checks mean for the reader, who may put the photos in any order at all.
+//
+// An order is a list of ranks, one for each photo. A Puzzle keeps its photos in the key's order, so
+// the key's ranks are 0, 1, 2 and so on.
+import ./camera { Station }
+import ./evidence { fits, is_ranking, proves_before }
+import ./puzzle { Puzzle }
+
+// Nothing that the reader can see contradicts the key.
+pub proof fn the_key_fits(puzzle: Puzzle, station: Station) {
+  claim fits(range_list(0, puzzle.photos.size), puzzle.photos, station)
+}
+
+// A reader who sees nothing go backward has found the key's order.
+pub proof fn no_other_order_fits(puzzle: Puzzle, ranks: [Int]) {
+  require is_ranking(ranks, puzzle.photos.size)
+  require every station: Station { fits(ranks, puzzle.photos, station) }
+
+  claim every i in 0..ranks.size { ranks[i] == i }
+
+  prove every i in 1..ranks.size { ranks[i - 1] < ranks[i] } by {
+    prove proves_before(puzzle.clues[i - 1], puzzle.photos[i - 1], puzzle.photos[i])
+    prove fits(ranks, puzzle.photos, puzzle.clues[i - 1])
+  }
+
+  prove every i in 0..ranks.size { ranks[i] == i } by {
+    rises_by_at_least(ranks, 0, i)
+    rises_by_at_least(ranks, i, ranks.size - 1)
+  }
+}
+
+proof fn rises_by_at_least(ranks: [Int], from: Int, to: Int) {
+  require 0 <= from <= to < ranks.size
+  require every i in 1..ranks.size { ranks[i - 1] < ranks[i] }
+
+  claim ranks[to] - ranks[from] >= to - from
+
+  if from < to { rises_by_at_least(ranks, from, to - 1) }
+}
+
+// The key's order, but with photo `at` and the one before it swapped.
+pub spec fn swapped(photo_count: Int, at: Int) -> [Int] {
+  range_list(0, photo_count).map(i => if i == at { at - 1 } else if i == at - 1 { at } else { i })
+}
+
+// Above the easy level, whichever object the reader follows, it fits a wrong order too.
+pub proof fn one_object_is_never_enough(puzzle: Puzzle, station: Station) {
+  require puzzle.level != :easy
+
+  spec photos = puzzle.photos
+  claim any at in 1..photos.size {
+    is_ranking(swapped(photos.size, at), photos.size)
+      and fits(swapped(photos.size, at), photos, station)
+  }
+
+  prove any at in 1..photos.size { not proves_before(station, photos[at - 1], photos[at]) }
+  prove every at in 1..photos.size {
+    if not proves_before(station, photos[at - 1], photos[at]) {
+      is_ranking(swapped(photos.size, at), photos.size)
+        and fits(swapped(photos.size, at), photos, station)
+    }
+  }
+}
