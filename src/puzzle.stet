@@ -5,7 +5,12 @@ import ./evidence { Photo, proves_before }
 // An object that changes in only one direction.
 pub type Prop = candles | cake | scarf | balloons | lemonade | painting | presents
 
-pub type Level = easy | medium | hard
+// The reader has to follow at least `props_needed` of the objects.
+pub table Level | photo_count: Size | prop_count: Size | props_needed: Size {
+  easy          | 4                 | 4                | 1
+  medium        | 6                 | 5                | 3
+  hard          | 8                 | 6                | 4
+}
 
 // A proposed puzzle, which may break any rule.
 pub data Draft {
