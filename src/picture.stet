@@ -1,0 +1,54 @@
+// Draws one photo: the room, then the objects, and then the guests in front of them.
+import markup
+import ./camera { Rect, Station }
+import ./people_art
+import ./prop_art
+import ./puzzle { Puzzle }
+import ./room_art
+
+pub const width = 360
+pub const height = 240
+
+// Draws the photo that was taken `index`th, with its top left corner at the origin.
+//
+// Each object is clipped to its clue area and each guest to their outline, so that no slip in a
+// drawing can cover or reveal anything that `camera` says it doesn't.
+pub fn draw(made: Puzzle, index: Size) -> Html {
+  photo = made.photos[index]
+  frame = photo.view.frame
+  var objects = List<Html>()
+  for i, prop in made.props {
+    station = Station(i)
+    art = prop_art.draw(prop, photo.stages[station])
+    objects.push(clipped(camera.clue_area(station), """
+      <g class='prop {prop.name}' transform='translate({camera.center_of(station)} 0)'>{art}</g>
+      """))
+  }
+
+  guests = photo.view.guests.map(guest => clipped(guest.outline(), people_art.guest(guest)))
+  """
+    <svg class='picture' width='{width}' height='{height}' viewBox='{view_box(frame)}'>
+    {inked("{room_art.draw(made.props)}{cat(frame, made.places[index])}{objects}{guests}")}
+    </svg>
+    """
+}
+
+// The cat goes by the photo's place on the sheet, so that it says nothing about the time.
+fn cat(frame: Rect, place: Int) -> Html {
+  if frame.bottom < 352 { return "" }
+  x = frame.left + 50 + place * 173 % (frame.width() - 100)
+  "<g transform='translate({x} 351) scale({if place % 2 == 0 { 1 } else { -1 }} 1)'>{people_art.cat()}</g>"
+}
+
+// Gives a drawing the outlines that all of the art expects.
+pub fn inked(art: Html) -> Html {
+  "<g stroke='{people_art.ink}' stroke-width='1.5' stroke-linejoin='round' stroke-linecap='round'>{art}</g>"
+}
+
+fn clipped(area: Rect, art: Html) -> Html {
+  """
+    <svg x='{area.left}' y='{area.top}' width='{area.width()}' height='{area.height()}' viewBox='{view_box(area)}'>{art}</svg>
+    """
+}
+
+fn view_box(area: Rect) -> Text { "{area.left} {area.top} {area.width()} {area.height()}" }
