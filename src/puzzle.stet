@@ -7,7 +7,7 @@ pub type Prop = candles | cake | scarf | balloons | lemonade | painting | presen
 
 // The reader has to follow at least `props_needed` of the objects.
 pub table Level | photo_count: Size | prop_count: Size | props_needed: Size {
-  easy          | 4                 | 4                | 1
+  easy          | 5                 | 4                | 1
   medium        | 6                 | 5                | 3
   hard          | 8                 | 6                | 4
 }
