@@ -7,7 +7,7 @@ import markup
 import ./evidence { Stage, last_stage }
 import ./puzzle { Prop }
 
-const rainbow: List<Text> = ["#e8524a", "#ffd23f", "#3f8fd8", "#f7933b", "#54b46a", "#b583d9"]
+const rainbow: List<Text> = ["#e8524a", "#ffd23f", "#3f8fd8", "#f7933b", "#54b46a", "#8f55c9"]
 
 // How many stripes, slices or other things there are at this stage.
 pub fn count_at(prop: Prop, stage: Stage) -> Int {

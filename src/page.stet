@@ -1,0 +1,63 @@
+// What the sheet and the key share: an A4 page, with photos laid out on it in two columns.
+import markup
+import ./people_art
+import ./picture
+import ./puzzle { Level, Puzzle }
+
+// A unit is a quarter of a millimeter.
+pub const width = 840
+pub const height = 1188
+pub const center = width / 2
+pub const margin = 32
+
+pub fn document(title: Str, level: Level, seed: u64, body: Html) -> Text {
+  svg: Html = """
+    <svg xmlns='http://www.w3.org/2000/svg' width='210mm' height='297mm' viewBox='0 0 {width} {height}'
+     font-family='Georgia, Liberation Serif, serif' font-size='15' text-anchor='middle' fill='{people_art.ink}'>
+    <title>{title}</title>
+    <rect width='{width}' height='{height}' fill='#fff'/>
+    <text x='{center}' y='60' font-size='32' font-weight='bold'>{title}</text>
+    {body}
+    <text x='{center}' y='{height - 24}' font-size='12' font-style='italic'>Level: {level.name}. Seed: {seed}.</text>
+    </svg>
+    """
+  svg.xml() + "\n"
+}
+
+// The letter of the photo that was taken `index`th.
+pub fn letter(made: Puzzle, index: Size) -> Char { Char(u8(Int('A') + made.places[index])) }
+
+// A print has a white border, which is wider on the left to hold its letter.
+const card_width = picture.width + 44
+const card_height = picture.height + 16
+
+// Where a print goes: its middle, and how much it's scaled.
+pub data Slot { x: Int, y: Int, scale: F64 }
+
+pub fn Slot.bottom(self) -> F64 { F64(@y) + @scale * F64(card_height) / 2.0 }
+
+// Lays out prints between `top` and `bottom`, with at least `gap` between rows. An odd one out is
+// centered.
+pub fn slots(count: Size, top: Int, bottom: Int, gap: Int) -> List<Slot> {
+  column_width = center - margin
+  row_height = (bottom - top) / count.ceil_div(2)
+  scale = min(F64(column_width - 14) / F64(card_width), F64(row_height - gap) / F64(card_height))
+  List.filled_by(count, i => {
+    is_alone = i == count - 1 and i % 2 == 0
+    x = if is_alone { center } else { margin + column_width * (i % 2) + column_width / 2 }
+    Slot { x, y: top + row_height * (i / 2) + row_height / 2, scale }
+  })
+}
+
+// Draws the print of the photo that was taken `index`th. `marks` go on top of its picture, in the
+// picture's coordinates.
+pub fn print(made: Puzzle, index: Size, slot: Slot, degrees: F64, marks: Html) -> Html {
+  """
+    <g class='print' transform='translate({slot.x} {slot.y}) rotate({degrees}) scale({slot.scale.to_fixed(3)}) translate({-card_width / 2} {-card_height / 2})'>
+    <rect x='3' y='3' width='{card_width}' height='{card_height}' rx='3' fill='#ddd5cb'/>
+    <rect width='{card_width}' height='{card_height}' rx='3' fill='#fffdf8' stroke='#a89c8f'/>
+    <text class='letter' x='18' y='36' font-size='28' font-weight='bold'>{letter(made, index)}</text>
+    <g transform='translate(36 8)'>{picture.draw(made, index)}
+    <rect width='{picture.width}' height='{picture.height}' fill='none' stroke='#a89c8f'/>{marks}</g></g>
+    """
+}

@@ -1,0 +1,77 @@
+// The page that the reader gets.
+import markup
+import ./page
+import ./picture
+import ./prop_art
+import ./puzzle { Level, Prop, Puzzle }
+
+// How far each print is turned, by its place on the sheet.
+const tilts = [-1.4, 1.0, 0.9, -1.2, -0.7, 1.4, 1.2, -0.8]
+
+pub fn draw(made: Puzzle, seed: u64) -> Text {
+  // The prints are written in the sheet's order, so that the file's order gives nothing away.
+  var prints = List<Html>()
+  for place, slot in page.slots(made.photos.size, 214, 1088, 14) {
+    index = made.places.find(place) else panic("every place has a photo")
+    prints.push(page.print(made, index, slot, tilts[place], ""))
+  }
+
+  page.document("Put the Snapshots in Order", made.level, seed, """
+    <text x='{page.center}' y='86'>Oops! Somebody dropped the party photos. In what order were they taken? {advice(made.level)}</text>
+    <text x='{page.center}' y='106'>Count the things below. They may pause, but they never go back. The guests and the cat prove nothing.</text>
+    {legend(made.props)}{prints}{answer_boxes(made.photos.size)}
+    """)
+}
+
+table advice(level: Level) -> Str {
+  :easy            => "One thing is in them all."
+  :medium or :hard => "No one thing will tell you."
+}
+
+table how_it_changes(prop: Prop) -> Str {
+  :candles  => "Candles burn down"
+  :cake     => "Cake gets eaten"
+  :scarf    => "The scarf grows"
+  :balloons => "Balloons pop"
+  :lemonade => "Lemonade is drunk"
+  :painting => "Flowers get painted"
+  :presents => "Presents get opened"
+}
+
+// Shows each object early and late, with the same two stages in every puzzle.
+fn legend(props: [Prop]) -> Html {
+  var entries = List<Html>()
+  for i, prop in props {
+    x = page.margin + (page.width - 2 * page.margin) * (2 * i + 1) / (2 * props.size)
+    pair = picture.inked("""
+      <g transform='translate(-68 0)'>{prop_art.draw(prop, 1)}</g>
+      <path d='M-12 225h24m-9-9l9 9-9 9' fill='none' stroke-width='4'/>
+      <g transform='translate(68 0)'>{prop_art.draw(prop, 4)}</g>
+      """)
+    entries.push("""
+      <g transform='translate({x} 127) scale(0.44) translate(0 -160)'>{pair}</g>
+      <text x='{x}' y='200' font-size='12'>{how_it_changes(prop)}</text>
+      """)
+  }
+
+  """
+    <rect x='{page.margin}' y='119' width='{page.width - 2 * page.margin}' height='90' rx='10' fill='#f7f1e6'/>
+    {entries}
+    """
+}
+
+fn answer_boxes(count: Size) -> Html {
+  left = page.center - (66 * count - 22) / 2
+  var boxes = List<Html>()
+  for i in 0..count {
+    x = left + 66 * i
+    boxes.push("<rect x='{x}' y='1096' width='44' height='44' rx='6'/>")
+    if i > 0 { boxes.push("<path d='M{x - 17} 1118h12m-5-5l5 5-5 5'/>") }
+  }
+
+  """
+    <text x='{left - 14}' y='1124' font-size='18' text-anchor='end'>First</text>
+    {picture.inked("<g fill='none'>{boxes}</g>")}
+    <text x='{page.width - left + 14}' y='1124' font-size='18' text-anchor='start'>Last</text>
+    """
+}
