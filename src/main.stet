@@ -1,6 +1,7 @@
 // The command line. This is the only module that reaches outside the program.
 import cli
 import io
+import ./key
 import ./maker
 import ./puzzle { Level }
 import ./sheet
@@ -10,22 +11,40 @@ data Options {
   level: Level = :medium,  // how hard the puzzle is
   seed: u64?,              // which puzzle to make (default: one at random)
   out: cli.File?,          // save the sheet here instead of printing it
+  key: cli.File?,          // save the answer key here
 }
 
 Options is cli.Cli {
-  level as "-l --level", seed as "-s --seed", out as "-o --out"
+  level as "-l --level", seed as "-s --seed", out as "-o --out", key as "-k --key"
 }
+
+type KeyOverSheet {}
 
 fn run(options: Options) {
   // A random seed is kept short, since people copy it from the foot of the sheet.
   seed = options.seed else u64(Random.below(1_000_000))
   made = maker.make(options.level, seed)
   io.save_or_print(options.out?.path(), add => add(sheet.draw(made, seed)))
+
+  key_file = options.key else return
+
+  // This is asked once the sheet exists, since two names for a missing file can't be compared.
+  if options.out is some(out) and io.is_same_file(out.path(), key_file.path()) {
+    fail KeyOverSheet {}
+  }
+
+  io.save_or_print(key_file.path(), add => add(key.draw(made, seed)))
 }
 
 fn main() -> u8 {
   options = cli.read<Options>("snapshots") catch e { return cli.report(e) }
-  run(options) catch e { return io.report(1, "snapshots: {e}") }
+  run(options) catch e {
+    return match e {
+      KeyOverSheet(_) =>
+        io.report(2, "snapshots: the key wasn't saved, since --key names the sheet's file")
+      io.Error(failure) => io.report(1, "snapshots: {failure}")
+    }
+  }
 
   0
 }

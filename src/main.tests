@@ -5,6 +5,11 @@ fn with_tool(scene: fn()) { scenarios.run(main, autostart: false, scene) }
 
 fn sheet_of(level: Level, seed: u64) -> Text { sheet.draw(maker.make(level, seed), seed) }
 
+fn seed_on(svg: Str) -> u64 {
+  (_, some(rest)) = svg.cut_text("Seed: ") else panic("no seed is shown")
+  rest.cut('.').0.to_u64() else panic("the seed isn't a number")
+}
+
 test "prints the sheet, or saves it" with scenarios {
   with_tool(() => {
     expect run_command("--seed 7") == CommandResult { stdout: sheet_of(:medium, 7) }
@@ -16,8 +21,28 @@ test "prints the sheet, or saves it" with scenarios {
 test "a random puzzle can be made again from the seed on its sheet" with scenarios {
   with_tool(() => {
     first = run_command("--level easy")
-    (_, some(rest)) = first.stdout.cut_text("Level: easy. Seed: ") else panic("no seed is shown")
-    expect run_command("--level easy --seed {rest.cut('.').0}") == first
+    expect first.stdout.contains("Level: easy.")
+    expect run_command("--level easy --seed {seed_on(first.stdout)}") == first
+  })
+}
+
+test "saves the key of the same puzzle as the sheet" with scenarios {
+  with_tool(() => {
+    printed = run_command("--key key.svg").stdout
+    seed = seed_on(printed)
+    expect printed == sheet_of(:medium, seed)
+    expect read_file("key.svg") == key.draw(maker.make(:medium, seed), seed)
+  })
+}
+
+test "the key is never saved over the sheet" with scenarios {
+  with_tool(() => {
+    expect run_command("-s 7 -o page.svg -k ./page.svg") == CommandResult {
+      exit_code: 2,
+      stderr: "snapshots: the key wasn't saved, since --key names the sheet's file\n",
+    }
+
+    expect read_file("page.svg") == sheet_of(:medium, 7)
   })
 }
 

@@ -33,6 +33,13 @@ pub fn draw(made: Puzzle, index: Size) -> Html {
     """
 }
 
+// Lays marks that are in the room's coordinates over a picture with this frame, without cropping
+// them.
+pub fn over_room(frame: Rect, marks: Html) -> Html {
+  scale = F64(width) / F64(frame.width())
+  "<g transform='scale({scale.to_fixed(4)}) translate({-frame.left} {-frame.top})'>{marks}</g>"
+}
+
 // The cat goes by the photo's place on the sheet, so that it says nothing about the time.
 fn cat(frame: Rect, place: Int) -> Html {
   if frame.bottom < 352 { return "" }
