@@ -1,0 +1,107 @@
+#!/usr/bin/env python3
+"""Solves the built program's sheets from what a browser draws, and compares that with their keys."""
+import html
+import json
+import os
+import shutil
+import subprocess
+import sys
+from pathlib import Path
+from xml.etree import ElementTree
+
+PUZZLES = [(level, seed) for level in ["easy", "medium", "hard"] for seed in range(8)]
+
+# As the sheet's legend says, these two grow, and the rest dwindle.
+GROWING = {"scarf", "painting"}
+WORDS = {
+    "candles": "candle", "cake": "cake", "scarf": "scarf", "balloons": "balloons",
+    "lemonade": "lemonade", "painting": "painting", "presents": "presents",
+}
+
+
+def make_pages(level, seed):
+    arguments = ["--level", level, "--seed", str(seed), "--out", "sheet.svg", "--key", "key.svg"]
+    subprocess.run([os.environ["PROGRAM"], *arguments], check=True)
+    pages = [Path(name).read_text(encoding="utf-8") for name in ["sheet.svg", "key.svg"]]
+    for page in pages:
+        ElementTree.fromstring(page)  # A viewer shows nothing of a file that isn't well formed.
+    return pages
+
+
+def look_at(pages):
+    templates = "".join(f"<template>{page}</template>" for page in pages)
+    script = Path(__file__).with_name("look.js").read_text()
+    page = Path("pages.html").resolve()
+    page.write_text(f"<meta charset=utf-8><body>{templates}<script>{script}</script>", encoding="utf-8")
+    options = ["--headless", "--no-sandbox", "--window-size=900,1400", "--user-data-dir=profile"]
+    dom = subprocess.run(
+        ["chromium", *options, "--dump-dom", page.as_uri()], check=True, capture_output=True, timeout=300
+    ).stdout.decode()
+    return json.loads(html.unescape(dom.split("<body>")[1].split("</body>")[0]))
+
+
+def is_earlier(prop, first, second):
+    if prop not in first or prop not in second:
+        return False
+    return first[prop] < second[prop] if prop in GROWING else first[prop] > second[prop]
+
+
+def orders(counts, props):
+    """Yields every order of the letters in which none of these objects goes backward."""
+    if not counts:
+        yield ""
+    for letter, seen in counts.items():
+        rest = {other: counts[other] for other in counts if other != letter}
+        if not any(is_earlier(prop, later, seen) for prop in props for later in rest.values()):
+            yield from (letter + order for order in orders(rest, props))
+
+
+def check(level, sheet, key):
+    counts = {}
+    for photo in sheet["prints"]:
+        in_view = {name: prop for name, prop in photo["props"].items() if prop["isGlimpsed"]}
+        assert all(prop["isWhole"] for prop in in_view.values()), f"{photo['letter']} half hides something"
+        assert len(in_view) < len(photo["props"]), f"{photo['letter']} hides nothing"
+        counts[photo["letter"]] = {name: prop["count"] for name, prop in in_view.items()}
+
+    props = list(sheet["prints"][0]["props"])
+    answer = key["order"].replace(" → ", "")
+    assert list(orders(counts, props)) == [answer], f"{answer} isn't the one order for {counts}"
+    assert "".join(counts) not in [answer, answer[::-1]], "the sheet isn't shuffled"
+
+    is_one_enough = any(all(order == answer for order in orders(counts, [prop])) for prop in props)
+    assert is_one_enough == (level == "easy"), "one object is enough on the easy level alone"
+
+    sources = {photo["letter"]: photo["source"] for photo in sheet["prints"]}
+    assert [(photo["letter"], photo["source"]) for photo in key["prints"]] == [
+        (letter, sources[letter]) for letter in answer
+    ], "the key's photos aren't the sheet's"
+
+    assert len(key["reasons"]) == len(answer) - 1
+    assert sum(len(photo["circled"]) for photo in key["prints"]) == 2 * len(key["reasons"])
+    for link, reason in enumerate(key["reasons"], 1):
+        first, second = answer[link - 1 : link + 1]
+        [prop], [again] = (photo["circled"][f"link-{link}"] for photo in key["prints"][link - 1 : link + 1])
+        assert prop == again and is_earlier(prop, counts[first], counts[second]), f"link {link} proves nothing"
+        ending = f"{WORDS[prop]}: {counts[first][prop]} in {first}, then {counts[second][prop]} in {second}."
+        assert reason.endswith(ending), f"{reason!r} should end with {ending!r}"
+    return {(prop, count) for seen in counts.values() for prop, count in seen.items()}
+
+
+def main():
+    if not shutil.which("chromium"):
+        Path(os.environ["SKIP_FILE"]).write_text("chromium isn't installed")
+        return
+
+    seen = look_at([page for level, seed in PUZZLES for page in make_pages(level, seed)])
+    assert len(seen) == 2 * len(PUZZLES)
+    counted = set()
+    for (level, seed), sheet, key in zip(PUZZLES, seen[::2], seen[1::2]):
+        print(level, seed, file=sys.stderr)
+        counted |= check(level, sheet, key)
+
+    unseen = {(prop, count) for prop in WORDS for count in range(1, 7)} - counted
+    assert not unseen, f"these puzzles never show {sorted(unseen)}, so add some"
+
+
+main()
