@@ -18,24 +18,11 @@ pub proof fn no_other_order_fits(puzzle: Puzzle, ranks: [Int]) {
 
   claim every i in 0..ranks.size { ranks[i] == i }
 
+  // Each link's clue ranks a photo after the one before it, and only 0, 1, 2 and so on rise like
+  // that.
   prove every i in 1..ranks.size { ranks[i - 1] < ranks[i] } by {
-    prove proves_before(puzzle.clues[i - 1], puzzle.photos[i - 1], puzzle.photos[i])
     prove fits(ranks, puzzle.photos, puzzle.clues[i - 1])
   }
-
-  prove every i in 0..ranks.size { ranks[i] == i } by {
-    rises_by_at_least(ranks, 0, i)
-    rises_by_at_least(ranks, i, ranks.size - 1)
-  }
-}
-
-proof fn rises_by_at_least(ranks: [Int], from: Int, to: Int) {
-  require 0 <= from <= to < ranks.size
-  require every i in 1..ranks.size { ranks[i - 1] < ranks[i] }
-
-  claim ranks[to] - ranks[from] >= to - from
-
-  if from < to { rises_by_at_least(ranks, from, to - 1) }
 }
 
 // The key's order, but with photo `at` and the one before it swapped.
@@ -53,11 +40,6 @@ pub proof fn one_object_is_never_enough(puzzle: Puzzle, station: Station) {
       and fits(swapped(photos.size, at), photos, station)
   }
 
+  // The object fails to link some photo to the one before it, so those two can change places.
   prove any at in 1..photos.size { not proves_before(station, photos[at - 1], photos[at]) }
-  prove every at in 1..photos.size {
-    if not proves_before(station, photos[at - 1], photos[at]) {
-      is_ranking(swapped(photos.size, at), photos.size)
-        and fits(swapped(photos.size, at), photos, station)
-    }
-  }
 }

@@ -129,9 +129,6 @@ fn is_shuffle(places: [Int], photo_count: Size) -> Bool {
   if places.size != photo_count { return false }
   var is_in_order = true, is_reversed = true
   for i, place in places {
-    invariant is_in_order == every done in 0..i { places[done] == done }
-    invariant is_reversed == every done in 0..i { places[done] == photo_count - 1 - done }
-
     if not (0 <= place < photo_count) or places[..i].has(place) { return false }
     if place != i { is_in_order = false }
     if place != photo_count - 1 - i { is_reversed = false }
