@@ -11,6 +11,10 @@ pub data Photo { view: View, stages: List<Stage> }
 
 // Returns the stage that a reader sees, or none if the object is covered or cropped.
 pub fn Photo.reading(self, station: Station) -> Stage? {
+  // The reader misses nothing that's in view, and learns nothing about what isn't.
+  claim (result is not none) == (station < @stages.size and @view.shows(station))
+  claim if result is some(stage) { stage == @stages[station] }
+
   if station < @stages.size and @view.shows(station) { @stages[station] } else { none }
 }
 

@@ -21,8 +21,11 @@ test "the key has the photos in order, with a circle for each of their links" (
   }
 }
 
-// This puzzle was solved by hand from its sheet. If this fails, old sheets have lost their keys.
+// If this fails, sheets that were printed earlier have lost their keys.
 test "a level and a seed keep their answer" {
+  expect draw(maker.make(:easy, 3), 3).contains(">E → A → C → B → D<")
+  expect draw(maker.make(:medium, 12), 12).contains(">C → F → D → A → B → E<")
+
   svg = draw(maker.make(:hard, 3), 3)
   expect svg.contains(">D → B → H → C → A → E → G → F<")
   expect svg.contains(">Flowers in the painting: 2 in D, then 3 in B.<")
