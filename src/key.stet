@@ -11,7 +11,7 @@ const link_colors: List<Text> = [
   "#d0142c", "#1160c4", "#0d7d3b", "#8a2bb8", "#c25400", "#00747f", "#c2187a",
 ]
 
-pub fn draw(made: Puzzle, seed: u64) -> Text {
+pub fn draw(made: Puzzle, seed: u64) -> Text uses nothing {
   count = made.photos.size
   var parts = List<Html>()
   for index, slot in page.slots(count, 114, 1140, 34) {

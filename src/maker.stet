@@ -8,7 +8,8 @@ import ./puzzle { Draft, Level, Prop, Puzzle }
 // these up.
 const max_attempts = 10_000
 
-pub fn make(level: Level, seed: u64) -> Puzzle {
+// With no ports, this can't read the clock or any random numbers but the seed's.
+pub fn make(level: Level, seed: u64) -> Puzzle uses nothing {
   claim result.level == level
 
   var rng = random.stream(seed, Int(level))

@@ -1,3 +1,6 @@
+import crc
+import ./prop_art
+
 // Counts the orders in which a reader who follows only some objects sees none of them go backward.
 // It tries them one by one, and knows nothing of links or clues.
 fn count_orders(placed: [Photo], left: [Photo], followed: [Station]) -> Int {
@@ -80,4 +83,85 @@ test "good drafts are common enough that the attempts never run out" {
 test "different seeds make different puzzles" {
   level = each(Level.all)
   expect Set.of(List.filled_by(50, seed => make(level, u64(seed)).photos)).size == 50
+}
+
+// What a photo shows, from left to right: a count for each object in view, and who hides the
+// others.
+fn contents(made: Puzzle, photo: Photo) -> Text {
+  var seen = List<Text>()
+  for station in stations(made.props.size) {
+    prop = made.props[station]
+    if photo.reading(station) is some(stage) {
+      seen.push("{prop.name} {prop_art.count_at(prop, stage)}")
+    }
+
+    for guest in photo.view.guests {
+      if (guest.x - camera.center_of(station)).abs() < 65 { seen.push(guest.person.name) }
+    }
+  }
+
+  seen.join(", ")
+}
+
+// A line for each photo in the key's order, with its letter and the clue that leads to the next.
+fn story(made: Puzzle) -> List<Text> {
+  List.filled_by(made.photos.size, i => {
+    clue = if made.clues.get(i) is some(station) { "; by {made.props[station].name}" } else { "" }
+    "{Char("ABCDEFGH"[made.places[i]])}: {contents(made, made.photos[i])}{clue}"
+  })
+}
+
+// If this test or the next fails, sheets that were printed earlier have lost their keys.
+test "a level and a seed keep what each photo shows" {
+  expect story(make(:easy, 3)) == [
+    "E: lemonade 5, scarf 1, grandpa, candles 6; by scarf",
+    "A: lemonade 5, scarf 2, cake 3, mother; by scarf",
+    "C: grandpa, scarf 3, mother, candles 4; by scarf",
+    "B: lemonade 2, scarf 5, cake 2; by scarf",
+    "D: lemonade 1, scarf 6, cake 2",
+  ]
+  expect story(make(:medium, 12)) == [
+    "C: aunt, painting 1, cake 3; by painting",
+    "F: painting 2, aunt, balloons 5; by painting",
+    "D: scarf 1, candles 4, painting 3; by scarf",
+    "A: scarf 2, aunt, cousin, cake 2; by cake",
+    "B: painting 5, cake 1, balloons 2; by painting",
+    "E: aunt, candles 1, painting 6, uncle",
+  ]
+  expect story(make(:hard, 3)) == [
+    "D: painting 2, cake 5, candles 6; by painting",
+    "B: balloons 6, scarf 3, painting 3, grandpa; by painting",
+    "H: scarf 4, painting 4, cake 5; by scarf",
+    "C: scarf 5, grandpa, cousin, candles 6; by candles",
+    "A: neighbor, candles 5, presents 3; by presents",
+    "E: neighbor, candles 5, presents 2; by candles",
+    "G: scarf 6, grandpa, cake 3, candles 3; by cake",
+    "F: balloons 2, scarf 6, uncle, cake 2",
+  ]
+}
+
+// A checksum of all that the pages are drawn from, down to each frame's edges and each guest's
+// pose.
+fn checksum(level: Level, seeds: [u64]) -> u32 {
+  var lines = List<Text>()
+  for seed in seeds {
+    made = make(level, seed)
+    lines.push(made.props.map(prop => "{prop.name}").join(" "))
+    lines.append(story(made))
+    for photo in made.photos {
+      Rect { left, top, right, bottom } = photo.view.frame
+      lines.push("{left} {top} {right} {bottom}")
+      for guest in photo.view.guests {
+        lines.push("{guest.pose.name} {guest.x} {guest.shoulder_y}")
+      }
+    }
+  }
+
+  crc.crc32(0, lines.join("\n"))
+}
+
+test "small and large seeds keep their whole puzzles" {
+  large: List<u64> = [999_999, 1_000_000, 1 << 32, 1 << 63, 18_446_744_073_709_551_615]
+  seeds = List.filled_by(100, i => u64(i)) + large
+  expect Level.all.map(level => checksum(level, seeds)) == [2784153831, 1206463313, 1087274230]
 }

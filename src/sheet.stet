@@ -8,7 +8,7 @@ import ./puzzle { Level, Prop, Puzzle }
 // How far each print is turned, by its place on the sheet.
 const tilts = [-1.4, 1.0, 0.9, -1.2, -0.7, 1.4, 1.2, -0.8]
 
-pub fn draw(made: Puzzle, seed: u64) -> Text {
+pub fn draw(made: Puzzle, seed: u64) -> Text uses nothing {
   // The prints are written in the sheet's order, so that the file's order gives nothing away.
   var prints = List<Html>()
   for place, slot in page.slots(made.photos.size, 214, 1088, 14) {
