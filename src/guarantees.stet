@@ -6,6 +6,15 @@ import ./camera { Station }
 import ./evidence { fits, is_ranking, proves_before }
 import ./puzzle { Puzzle }
 
+// The numbers are written out, so that a slip in the table of levels can't change them too.
+pub proof fn each_level_has_its_size(puzzle: Puzzle) {
+  claim match puzzle.level {
+    :easy => puzzle.photos.size == 5 and puzzle.props.size == 4
+    :medium => puzzle.photos.size == 6 and puzzle.props.size == 5
+    :hard => puzzle.photos.size == 8 and puzzle.props.size == 6
+  }
+}
+
 // Nothing that the reader can see contradicts the key.
 pub proof fn the_key_fits(puzzle: Puzzle, station: Station) {
   claim fits(range_list(0, puzzle.photos.size), puzzle.photos, station)
@@ -41,5 +50,9 @@ pub proof fn one_object_is_never_enough(puzzle: Puzzle, station: Station) {
   }
 
   // The object fails to link some photo to the one before it, so those two can change places.
+  prove not evidence.tells_whole_story(station, photos) by {
+    prove if station >= puzzle.props.size { not proves_before(station, photos[0], photos[1]) }
+  }
+
   prove any at in 1..photos.size { not proves_before(station, photos[at - 1], photos[at]) }
 }

@@ -2,7 +2,7 @@
 import random { Rng }
 import ./camera { Coordinate, Guest, Person, Pose, Rect, Station, View }
 import ./evidence { Photo, Stage, last_stage, proves_before }
-import ./puzzle { Draft, Level, Prop, Puzzle }
+import ./puzzle { Draft, Level, Prop, Puzzle, staple_props }
 
 // About one hard draft in 100 is good. Even at one in 200, fewer than one seed in 10^21 would use
 // these up.
@@ -56,9 +56,8 @@ fn propose(level: Level, edit rng: Rng) -> Draft? {
 
 fn stations(count: Size) -> List<Station> { List.filled_by(count, i => Station(i)) }
 
-// Every party has candles, a cake and a scarf.
 fn choose_props(count: Size, edit rng: Rng) -> List<Prop> {
-  var props: List<Prop> = [:candles, :cake, :scarf]
+  var props = staple_props
   others = Prop.all.filter(prop => not props.has(prop))
   props.append(rng.sample(others, count - props.size))
   rng.shuffle(edit props)

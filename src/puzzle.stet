@@ -5,6 +5,9 @@ import ./evidence { Photo, proves_before }
 // An object that changes in only one direction.
 pub type Prop = candles | cake | scarf | balloons | lemonade | painting | presents
 
+// Every party has these.
+pub const staple_props: List<Prop> = [:candles, :cake, :scarf]
+
 // The reader has to follow at least `props_needed` of the objects.
 pub table Level | photo_count: Size | prop_count: Size | props_needed: Size {
   easy          | 5                 | 4                | 1
@@ -29,6 +32,10 @@ pub type Puzzle {
   pub readonly places: List<Int>,
 }
   claim @props.size <= max_stations
+  claim @photos.size == @level.photo_count and @props.size == @level.prop_count
+  // A reader goes by the kind of object, so no kind stands at two stations.
+  claim @props.all_distinct(prop => prop)
+  claim @props.has(:candles) and @props.has(:cake) and @props.has(:scarf)
   claim evidence.is_one_way(@photos, @props.size)
   // The key links each photo to the next by a change that's in full view in both.
   claim @clues.size == @photos.size - 1
@@ -52,6 +59,9 @@ pub type Puzzle {
 // The rule that a draft breaks.
 pub type Flaw =
   | too_many_props
+  | wrong_size
+  | repeated_prop
+  | missing_staple
   | runs_backward
   | missing_link
   | one_object_is_enough
@@ -64,6 +74,9 @@ pub fn Draft.checked(take self) -> Puzzle {
 
   Draft { level, props, photos, clues, places } = take self
   if props.size > max_stations { fail Flaw.too_many_props }
+  if photos.size != level.photo_count or props.size != level.prop_count { fail Flaw.wrong_size }
+  if has_repeat(props) { fail Flaw.repeated_prop }
+  if not staple_props.all(prop => props.has(prop)) { fail Flaw.missing_staple }
   if not evidence.runs_forward(photos, props.size) { fail Flaw.runs_backward }
   if not links_all(clues, photos) { fail Flaw.missing_link }
   for station in 0..props.size {
@@ -77,6 +90,16 @@ pub fn Draft.checked(take self) -> Puzzle {
   if not is_shuffle(places, photos.size) { fail Flaw.not_shuffled }
 
   Puzzle { level, props, photos, clues, places }
+}
+
+fn has_repeat(props: [Prop]) -> Bool {
+  claim result != props.all_distinct(prop => prop)
+
+  for i, prop in props {
+    if props[..i].has(prop) { return true }
+  }
+
+  false
 }
 
 fn links_all(clues: [Station], photos: [Photo]) -> Bool {

@@ -8,19 +8,48 @@ fn photo(first: Station, last: Station, stages: List<Stage>) -> Photo {
   Photo { view: View { frame: Rect { left, top: 0, right, bottom: 380 }, guests: [] }, stages }
 }
 
-// The candles link the first two photos, and the cake links the last two.
+// The candles, the cake and the scarf are all needed, and together they're enough.
 fn fair_draft() -> Draft {
   Draft {
     level: :medium,
-    props: [:candles, :cake, :scarf],
-    photos: [photo(0, 1, [0, 0, 0]), photo(0, 1, [1, 0, 2]), photo(1, 2, [1, 3, 2])],
-    clues: [0, 1],
-    places: [2, 0, 1],
+    props: [:candles, :cake, :scarf, :balloons, :lemonade],
+    photos: [
+      photo(0, 3, [0, 0, 0, 0, 0]),
+      photo(0, 3, [1, 0, 0, 0, 0]),
+      photo(0, 3, [1, 1, 0, 0, 0]),
+      photo(0, 3, [1, 2, 0, 1, 0]),
+      photo(1, 4, [1, 2, 1, 1, 0]),
+      photo(1, 4, [1, 2, 2, 1, 1]),
+    ],
+    clues: [0, 1, 1, 2, 2],
+    places: [2, 0, 1, 5, 3, 4],
   }
 }
 
+// The cake links every photo to the next.
+fn easy_draft() -> Draft {
+  Draft {
+    level: :easy,
+    props: [:candles, :cake, :scarf, :balloons],
+    photos: [
+      photo(0, 2, [0, 0, 0, 0]),
+      photo(0, 2, [1, 1, 0, 0]),
+      photo(0, 2, [1, 2, 1, 0]),
+      photo(1, 3, [1, 3, 1, 0]),
+      photo(1, 3, [1, 4, 1, 1]),
+    ],
+    clues: [0, 1, 1, 1],
+    places: [2, 0, 1, 4, 3],
+  }
+}
+
+fn Draft.with_stages(take self, station: Station, stages: [Stage]) -> Draft {
+  for i, stage in stages { @photos[i].stages[station] = stage }
+  self
+}
+
 test "a fair draft is accepted as it is" {
-  draft = fair_draft()
+  draft = each(fair_draft(), easy_draft())
   puzzle = draft.checked()
   expect puzzle.props == draft.props and puzzle.photos == draft.photos
   expect puzzle.clues == draft.clues and puzzle.places == draft.places
@@ -30,15 +59,39 @@ test "the room has only six stations" {
   expect Draft { ..fair_draft(), props: copy Prop.all }.checked() fails Flaw.too_many_props
 }
 
+test "a draft has as many photos and objects as its level says" {
+  expect Draft { ..fair_draft(), level: each(:easy, :hard) }.checked() fails Flaw.wrong_size
+
+  var short = fair_draft(), bare = fair_draft()
+  short.photos.truncate(5)
+  bare.props.truncate(4)
+  expect short.checked() fails Flaw.wrong_size
+  expect bare.checked() fails Flaw.wrong_size
+}
+
+test "no kind of object stands at two stations" {
+  var draft = fair_draft()
+  draft.props[4] = draft.props[each(0..4)]
+  expect draft.checked() fails Flaw.repeated_prop
+}
+
+test "every party has candles, a cake and a scarf" {
+  var draft = fair_draft()
+  draft.props[each(0..3)] = :presents
+  expect draft.checked() fails Flaw.missing_staple
+}
+
 test "a candle can't grow while it's out of the picture" {
   var draft = fair_draft()
-  draft.photos[2].stages[0] = 0
+  draft.photos[5].stages[0] = 0
   expect draft.checked() fails Flaw.runs_backward
 }
 
 test "a clue can't be missing, unchanged, cropped or absent from the room" {
-  clues: List<Station> = each([0], [0, 1, 1], [1, 1], [2, 1], [0, 5])
-  expect Draft { ..fair_draft(), clues }.checked() fails Flaw.missing_link
+  clues: List<Station> =
+    each([0, 1, 1, 2], [0, 1, 1, 2, 2, 2], [1, 1, 1, 2, 2], [0, 1, 1, 2, 0], [0, 1, 1, 2, 5])
+  draft = fair_draft().with_stages(0, [0, 1, 1, 1, 1, 2])  // The candles change out of view.
+  expect Draft { ..draft, clues }.checked() fails Flaw.missing_link
 }
 
 test "a clue can't be covered" {
@@ -50,15 +103,13 @@ test "a clue can't be covered" {
 }
 
 test "only an easy puzzle may be solved by one object, even one that the key doesn't use alone" {
-  var draft = fair_draft()
-  draft.photos[1].stages[1] = 1
-  expect Draft { ..draft, level: each(:medium, :hard) }.checked() fails Flaw.one_object_is_enough
-  expect Draft { ..draft, level: :easy }.checked().level == :easy
+  expect fair_draft().with_stages(1, [0, 1, 2, 3, 4, 5]).checked() fails Flaw.one_object_is_enough
+  expect easy_draft().checked().level == :easy
 }
 
 test "a photo can't show everything" {
   var draft = fair_draft()
-  draft.photos[0] = photo(0, 2, [0, 0, 0])
+  draft.photos[0] = photo(0, 4, [0, 0, 0, 0, 0])
   expect draft.checked() fails Flaw.nothing_hidden
 }
 
@@ -69,15 +120,17 @@ test "a photo can't show part of an object" {
 }
 
 test "the sheet has each photo once, and isn't in order or in reverse" {
-  places: List<Int> = each([0, 1, 2], [2, 1, 0], [1, 0, 1], [1, 0, 3], [1, 0, -1], [1, 0])
+  places: List<Int> = each(
+    [0, 1, 2, 3, 4, 5],
+    [5, 4, 3, 2, 1, 0],
+    [1, 0, 2, 3, 4, 1],
+    [1, 0, 2, 3, 4, 6],
+    [1, 0, 2, 3, 4, -1],
+    [1, 0, 2, 3, 4],
+  )
   expect Draft { ..fair_draft(), places }.checked() fails Flaw.not_shuffled
 }
 
 test "a draft with no photos is refused" {
-  expect Draft {
-    ..fair_draft(),
-    photos: [],
-    clues: [],
-    places: [],
-  }.checked() fails Flaw.missing_link
+  expect Draft { ..fair_draft(), photos: [], clues: [], places: [] }.checked() fails Flaw.wrong_size
 }
