@@ -1,5 +1,5 @@
 // What a reader can tell from the pictures. The photos here are always in their true order.
-import ./camera { Station, View }
+import ./camera { Station, View, max_stations }
 
 pub const last_stage = 5
 
@@ -35,6 +35,62 @@ pub fn tells_whole_story(station: Station, photos: [Photo]) -> Bool {
   }
 
   true
+}
+
+// Whether some `count` objects or fewer, added to `followed`, link every photo to the next.
+pub fn can_be_linked(photos: [Photo], count: Size, followed: [Station] = []) -> Bool {
+  claim if not result {
+    every more: List<Station> {
+      if more.size <= count { not are_linked_by(followed + more, photos) }
+    }
+  }
+
+  if links_every_photo(followed, photos) { return true }
+  if count == 0 { return false }
+  for station in 0..max_stations {
+    invariant every more: List<Station> {
+      if 0 < more.size <= count and more[0] < station { not are_linked_by(followed + more, photos) }
+    }
+
+    if can_be_linked(photos, count - 1, followed + [station]) { return true }
+
+    // That call has ruled out every list that starts with this station.
+    prove every more: List<Station> {
+      if 0 < more.size <= count and more[0] == station {
+        not are_linked_by(followed + more, photos)
+      }
+    } by {
+      prove followed + more == followed + [station] + more[1..]
+    }
+  }
+
+  false
+}
+
+fn links_every_photo(followed: [Station], photos: [Photo]) -> Bool {
+  claim result == are_linked_by(followed, photos)
+
+  for i in 1..photos.size {
+    if not followed.any(station => proves_before(station, photos[i - 1], photos[i])) {
+      return false
+    }
+  }
+
+  true
+}
+
+// Whether these objects, between them, link every photo to the next.
+pub spec fn are_linked_by(followed: [Station], photos: [Photo]) -> Bool {
+  every i in 1..photos.size {
+    any station in followed { proves_before(station, photos[i - 1], photos[i]) }
+  }
+}
+
+// Whether two of the photos show this object at different stages.
+pub fn is_seen_changing(station: Station, photos: [Photo]) -> Bool {
+  claim result == any earlier in photos, later in photos { proves_before(station, earlier, later) }
+
+  photos.any(earlier => photos.any(later => proves_before(station, earlier, later)))
 }
 
 // Whether every object only moves on from one photo to any later one, in view or not.

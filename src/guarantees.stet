@@ -4,7 +4,7 @@
 // the key's ranks are 0, 1, 2 and so on.
 import ./camera { Station }
 import ./evidence { fits, is_ranking, proves_before }
-import ./puzzle { Puzzle }
+import ./puzzle { Level, Puzzle }
 
 // The numbers are written out, so that a slip in the table of levels can't change them too.
 pub proof fn each_level_has_its_size(puzzle: Puzzle) {
@@ -37,6 +37,37 @@ pub proof fn no_other_order_fits(puzzle: Puzzle, ranks: [Int]) {
 // The key's order, but with photo `at` and the one before it swapped.
 pub spec fn swapped(photo_count: Int, at: Int) -> [Int] {
   range_list(0, photo_count).map(i => if i == at { at - 1 } else if i == at - 1 { at } else { i })
+}
+
+// The most objects that a reader can follow and still not know the order.
+pub spec fn too_few(level: Level) -> Int {
+  match level {
+    :easy => 0
+    :medium => 2
+    :hard => 3
+  }
+}
+
+// Whichever two objects the reader follows on the medium level, or three on the hard one, a wrong
+// order fits them all too.
+pub proof fn too_few_objects_fit_a_wrong_order(puzzle: Puzzle, followed: List<Station>) {
+  require followed.size <= too_few(puzzle.level)
+
+  spec photos = puzzle.photos
+  claim any at in 1..photos.size {
+    is_ranking(swapped(photos.size, at), photos.size)
+      and every station in followed { fits(swapped(photos.size, at), photos, station) }
+  }
+
+  // They fail to link some photo to the one before it, so those two can change places.
+  prove not evidence.are_linked_by(followed, photos)
+  prove every at in 1..photos.size, station in followed {
+    if not proves_before(station, photos[at - 1], photos[at]) {
+      fits(swapped(photos.size, at), photos, station)
+    }
+  }
+
+  prove every at in 1..photos.size { is_ranking(swapped(photos.size, at), photos.size) }
 }
 
 // Above the easy level, whichever object the reader follows, it fits a wrong order too.

@@ -1,7 +1,7 @@
 // Stages parties at random until one makes a fair puzzle of the right difficulty.
 import random { Rng }
 import ./camera { Coordinate, Guest, Person, Pose, Rect, Station, View }
-import ./evidence { Photo, Stage, last_stage, proves_before }
+import ./evidence { Photo, Stage, last_stage }
 import ./puzzle { Draft, Level, Prop, Puzzle, staple_props }
 
 // About one hard draft in 100 is good. Even at one in 200, fewer than one seed in 10^21 would use
@@ -24,8 +24,7 @@ fn attempt(level: Level, edit rng: Rng) -> Puzzle? {
   claim if result is some(made) { made.level == level }
 
   draft = try propose(level, edit rng)
-  made = draft.checked() catch _ { return none }  // Most flaws are just bad luck.
-  if suits_level(made) { made } else { none }
+  draft.checked() catch _ { return none }  // Most flaws are just bad luck.
 }
 
 // Returns none if the pictures that it drew have too little in common.
@@ -117,36 +116,4 @@ fn choose_stages(station: Station, clues: [Station], edit rng: Rng) -> List<Stag
   }
 
   List.filled_by(steps_before.size, i => Stage(steps_before[..i + 1].sum()))
-}
-
-// The puzzle has to take as many objects as its level promises, and show each of them changing.
-fn suits_level(made: Puzzle) -> Bool {
-  fewest_props_needed(made) >= made.level.props_needed
-    and stations(made.props.size).all(station => is_seen_changing(station, made.photos))
-}
-
-fn is_seen_changing(station: Station, photos: [Photo]) -> Bool {
-  photos.any(earlier => photos.any(later => proves_before(station, earlier, later)))
-}
-
-// The size of the smallest set of objects that links every photo to the next.
-fn fewest_props_needed(made: Puzzle) -> Int {
-  all_stations = stations(made.props.size)
-  var fewest: Int = all_stations.size
-  for mask in 0..(1 << all_stations.size) {
-    followed = all_stations.filter(station => ((mask >> station) & 1) == 1)
-    if links_every_photo(followed, made.photos) { fewest = min(fewest, followed.size) }
-  }
-
-  fewest
-}
-
-fn links_every_photo(followed: [Station], photos: [Photo]) -> Bool {
-  for i in 1..photos.size {
-    if not followed.any(station => proves_before(station, photos[i - 1], photos[i])) {
-      return false
-    }
-  }
-
-  true
 }

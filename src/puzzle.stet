@@ -44,6 +44,14 @@ pub type Puzzle {
   claim if @level != :easy {
     every station in 0..@props.size { not evidence.tells_whole_story(station, @photos) }
   }
+  // On the easy level one object tells it all, and no level takes fewer objects than it promises.
+  claim if @level == :easy {
+    any station in 0..@props.size { evidence.tells_whole_story(station, @photos) }
+  }
+  claim every followed: List<Station> {
+    if followed.size < @level.props_needed { not evidence.are_linked_by(followed, @photos) }
+  }
+  claim every station in 0..@props.size { evidence.is_seen_changing(station, @photos) }
   // Every photo hides an object, and shows no object in part.
   claim every photo in @photos {
     any station in 0..@props.size { photo.view.hides(station) }
@@ -65,6 +73,9 @@ pub type Flaw =
   | runs_backward
   | missing_link
   | one_object_is_enough
+  | no_object_is_enough
+  | too_few_objects_needed
+  | never_seen_changing
   | nothing_hidden
   | half_hidden
   | not_shuffled
@@ -79,15 +90,19 @@ pub fn Draft.checked(take self) -> Puzzle {
   if not staple_props.all(prop => props.has(prop)) { fail Flaw.missing_staple }
   if not evidence.runs_forward(photos, props.size) { fail Flaw.runs_backward }
   if not links_all(clues, photos) { fail Flaw.missing_link }
-  for station in 0..props.size {
-    if level != :easy and evidence.tells_whole_story(station, photos) {
-      fail Flaw.one_object_is_enough
-    }
-  }
 
+  is_one_enough = has_whole_story(photos, props.size)
+  if is_one_enough and level != :easy { fail Flaw.one_object_is_enough }
+  if not is_one_enough and level == :easy { fail Flaw.no_object_is_enough }
   if not photos.all(photo => hides_something(photo, props.size)) { fail Flaw.nothing_hidden }
   if not photos.all(photo => is_clear_cut(photo, props.size)) { fail Flaw.half_hidden }
   if not is_shuffle(places, photos.size) { fail Flaw.not_shuffled }
+  for station in 0..props.size {
+    if not evidence.is_seen_changing(station, photos) { fail Flaw.never_seen_changing }
+  }
+
+  // This is the slowest check, so it comes last.
+  if evidence.can_be_linked(photos, level.props_needed - 1) { fail Flaw.too_few_objects_needed }
 
   Puzzle { level, props, photos, clues, places }
 }
@@ -114,6 +129,17 @@ fn links_all(clues: [Station], photos: [Photo]) -> Bool {
   }
 
   true
+}
+
+fn has_whole_story(photos: [Photo], station_count: Size) -> Bool {
+  require station_count <= max_stations
+  claim result == any station in 0..station_count { evidence.tells_whole_story(station, photos) }
+
+  for station in 0..station_count {
+    if evidence.tells_whole_story(station, photos) { return true }
+  }
+
+  false
 }
 
 fn hides_something(photo: Photo, station_count: Size) -> Bool {

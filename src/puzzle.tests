@@ -43,13 +43,33 @@ fn easy_draft() -> Draft {
   }
 }
 
+// The candles, the cake, the scarf and the balloons are all needed.
+fn hard_draft() -> Draft {
+  Draft {
+    level: :hard,
+    props: [:candles, :cake, :scarf, :balloons, :lemonade, :painting],
+    photos: [
+      photo(0, 4, [0, 0, 0, 0, 0, 0]),
+      photo(0, 4, [1, 0, 0, 0, 0, 0]),
+      photo(0, 4, [1, 1, 0, 0, 0, 0]),
+      photo(0, 4, [1, 2, 0, 0, 1, 0]),
+      photo(0, 4, [1, 2, 1, 0, 1, 0]),
+      photo(0, 4, [1, 2, 2, 0, 1, 0]),
+      photo(1, 5, [1, 2, 2, 1, 1, 0]),
+      photo(1, 5, [1, 2, 2, 2, 1, 1]),
+    ],
+    clues: [0, 1, 1, 2, 2, 3, 3],
+    places: [2, 0, 1, 7, 5, 3, 4, 6],
+  }
+}
+
 fn Draft.with_stages(take self, station: Station, stages: [Stage]) -> Draft {
   for i, stage in stages { @photos[i].stages[station] = stage }
   self
 }
 
 test "a fair draft is accepted as it is" {
-  draft = each(fair_draft(), easy_draft())
+  draft = each(easy_draft(), fair_draft(), hard_draft())
   puzzle = draft.checked()
   expect puzzle.props == draft.props and puzzle.photos == draft.photos
   expect puzzle.clues == draft.clues and puzzle.places == draft.places
@@ -105,6 +125,24 @@ test "a clue can't be covered" {
 test "only an easy puzzle may be solved by one object, even one that the key doesn't use alone" {
   expect fair_draft().with_stages(1, [0, 1, 2, 3, 4, 5]).checked() fails Flaw.one_object_is_enough
   expect easy_draft().checked().level == :easy
+}
+
+test "an easy puzzle has to be solved by one object" {
+  draft = easy_draft().with_stages(1, [0, 0, 2, 3, 4])
+  expect draft.checked() fails Flaw.no_object_is_enough
+}
+
+test "two objects can't solve a medium puzzle, nor three a hard one, though the key uses more" {
+  medium = fair_draft().with_stages(1, [0, 1, 2, 3, 3, 3])
+  expect medium.checked() fails Flaw.too_few_objects_needed
+
+  hard = hard_draft().with_stages(1, [0, 1, 2, 3, 3, 3, 3, 3])
+  expect hard.checked() fails Flaw.too_few_objects_needed
+}
+
+test "an object has to change between two photos that show it" {
+  stages: List<Stage> = each([0, 0, 0, 0, 0, 0], [0, 1, 2, 3, 4, 4])
+  expect fair_draft().with_stages(4, stages).checked() fails Flaw.never_seen_changing
 }
 
 test "a photo can't show everything" {
