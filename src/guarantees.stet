@@ -3,7 +3,7 @@
 // An order is a list of ranks, one for each photo. A Puzzle keeps its photos in the key's order, so
 // the key's ranks are 0, 1, 2 and so on.
 import ./camera { Station }
-import ./evidence { fits, is_ranking, proves_before }
+import ./evidence { Photo, fits, is_ranking, proves_before }
 import ./puzzle { Level, Puzzle }
 
 // The numbers are written out, so that a slip in the table of levels can't change them too.
@@ -32,6 +32,16 @@ pub proof fn no_other_order_fits(puzzle: Puzzle, ranks: [Int]) {
   prove every i in 1..ranks.size { ranks[i - 1] < ranks[i] } by {
     prove fits(ranks, puzzle.photos, puzzle.clues[i - 1])
   }
+}
+
+// A reader who follows an object that tells the whole story needs no other.
+pub proof fn a_whole_story_is_enough(photos: [Photo], station: Station, ranks: [Int]) {
+  require evidence.tells_whole_story(station, photos)
+  require is_ranking(ranks, photos.size), fits(ranks, photos, station)
+
+  claim every i in 0..ranks.size { ranks[i] == i }
+
+  prove every i in 1..ranks.size { ranks[i - 1] < ranks[i] }
 }
 
 // The key's order, but with photo `at` and the one before it swapped.

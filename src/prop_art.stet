@@ -11,6 +11,8 @@ const rainbow: List<Text> = ["#e8524a", "#ffd23f", "#3f8fd8", "#f7933b", "#54b46
 
 // How many stripes, slices or other things there are at this stage.
 pub fn count_at(prop: Prop, stage: Stage) -> Int {
+  claim 1 <= result <= 6
+
   match prop {
     :scarf | :painting => 1 + stage
     :candles | :cake | :balloons | :lemonade | :presents => 1 + last_stage - stage

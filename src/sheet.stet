@@ -38,15 +38,19 @@ table how_it_changes(prop: Prop) -> Str {
   :presents => "Presents get opened"
 }
 
-// Shows each object early and late, with the same two stages in every puzzle.
+// The stages on either side of each arrow in the legend. They're the same in every puzzle.
+pub const stage_before_arrow = 1
+pub const stage_after_arrow = 4
+
+// Shows each object early and late.
 fn legend(props: [Prop]) -> Html {
   var entries = List<Html>()
   for i, prop in props {
     x = page.margin + (page.width - 2 * page.margin) * (2 * i + 1) / (2 * props.size)
     pair = picture.inked("""
-      <g transform='translate(-68 0)'>{prop_art.draw(prop, 1)}</g>
+      <g transform='translate(-68 0)'>{prop_art.draw(prop, stage_before_arrow)}</g>
       <path d='M-12 225h24m-9-9l9 9-9 9' fill='none' stroke-width='4'/>
-      <g transform='translate(68 0)'>{prop_art.draw(prop, 4)}</g>
+      <g transform='translate(68 0)'>{prop_art.draw(prop, stage_after_arrow)}</g>
       """)
     entries.push("""
       <g transform='translate({x} 127) scale(0.44) translate(0 -160)'>{pair}</g>
