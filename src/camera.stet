@@ -16,6 +16,18 @@ pub data Rect { left: Int, top: Int, right: Int, bottom: Int }
 pub fn Rect.width(self) -> Int { @right - @left }
 pub fn Rect.height(self) -> Int { @bottom - @top }
 
+// Whether this has the shape of a print. A frame of another shape would be widened to fill its
+// print, and so would show what it's taken to crop.
+pub fn Rect.is_three_by_two(self) -> Bool {
+  claim result == has_print_shape(self)
+
+  @width() > 0 and @width() * 2 == @height() * 3
+}
+
+pub spec fn has_print_shape(rect: Rect) -> Bool {
+  rect.left < rect.right and (rect.right - rect.left) * 2 == (rect.bottom - rect.top) * 3
+}
+
 fn Rect.contains(self, inner: Rect) -> Bool {
   @left <= inner.left and inner.right <= @right and @top <= inner.top and inner.bottom <= @bottom
 }
@@ -50,6 +62,9 @@ pub fn Guest.outline(self) -> Rect {
 
 // Nothing can be seen through this part of the guest.
 pub fn Guest.torso(self) -> Rect {
+  // A guest is clipped to their outline, which mustn't cut into the part that hides things.
+  claim @outline().contains(result)
+
   Rect { left: @x - 50, top: @shoulder_y + 16, right: @x + 50, bottom: 294 }
 }
 

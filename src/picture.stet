@@ -9,6 +9,13 @@ import ./room_art
 pub const width = 360
 pub const height = 240
 
+// A picture has the shape of every frame, so it shows no more of the room than the frame does.
+pub proof fn a_frame_fills_its_picture(frame: Rect) {
+  require camera.has_print_shape(frame)
+
+  claim (frame.right - frame.left) * height == (frame.bottom - frame.top) * width
+}
+
 // Draws the photo that was taken `index`th, with its top left corner at the origin.
 //
 // Each object is clipped to its clue area and each guest to their outline, so that no slip in a

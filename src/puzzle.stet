@@ -59,6 +59,7 @@ pub type Puzzle {
   claim every photo in @photos, station in 0..@props.size {
     photo.view.shows(station) or photo.view.hides(station)
   }
+  claim every photo in @photos { camera.has_print_shape(photo.view.frame) }
   // Each photo has its own place on the sheet, and those aren't in order or in reverse.
   claim evidence.is_ranking(@places, @photos.size)
   claim any i in 0..@places.size { @places[i] != i }
@@ -78,6 +79,7 @@ pub type Flaw =
   | never_seen_changing
   | nothing_hidden
   | half_hidden
+  | misshapen_frame
   | not_shuffled
 
 pub fn Draft.checked(take self) -> Puzzle {
@@ -96,6 +98,7 @@ pub fn Draft.checked(take self) -> Puzzle {
   if not is_one_enough and level == :easy { fail Flaw.no_object_is_enough }
   if not photos.all(photo => hides_something(photo, props.size)) { fail Flaw.nothing_hidden }
   if not photos.all(photo => is_clear_cut(photo, props.size)) { fail Flaw.half_hidden }
+  if not photos.all(photo => photo.view.frame.is_three_by_two()) { fail Flaw.misshapen_frame }
   if not is_shuffle(places, photos.size) { fail Flaw.not_shuffled }
   for station in 0..props.size {
     if not evidence.is_seen_changing(station, photos) { fail Flaw.never_seen_changing }

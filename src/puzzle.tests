@@ -4,8 +4,9 @@ import ./evidence { Stage }
 // A photo of the stations from `first` to `last`.
 fn photo(first: Station, last: Station, stages: List<Stage>) -> Photo {
   left = camera.clue_area(first).left
-  right = camera.clue_area(last).right
-  Photo { view: View { frame: Rect { left, top: 0, right, bottom: 380 }, guests: [] }, stages }
+  width = (camera.clue_area(last).right - left).round_up(3)
+  frame = Rect { left, top: 300 - width / 3 * 2, right: left + width, bottom: 300 }
+  Photo { view: View { frame, guests: [] }, stages }
 }
 
 // The candles, the cake and the scarf are all needed, and together they're enough.
@@ -155,6 +156,12 @@ test "a photo can't show part of an object" {
   var draft = fair_draft()
   draft.photos[2].view.frame.right -= 1
   expect draft.checked() fails Flaw.half_hidden
+}
+
+test "a frame has the shape of its print" {
+  var draft = fair_draft()
+  draft.photos[2].view.frame.bottom += each(-1, 1)
+  expect draft.checked() fails Flaw.misshapen_frame
 }
 
 test "the sheet has each photo once, and isn't in order or in reverse" {
