@@ -15,11 +15,12 @@ pub fn draw(made: Puzzle, seed: u64) -> Text uses nothing {
   count = made.photos.size
   var parts = List<Html>()
   for index, slot in page.slots(count, 114, 1140, 34) {
-    parts.push(page.print(made, index, slot, 0.0, circles(made, index)))
+    photo = made.photos[index]
+    parts.push(page.print(made.props, photo, made.places[index], slot, 0.0, circles(made, index)))
     if index + 1 < count { parts.push(caption(made, index + 1, slot)) }
   }
 
-  order = List.filled_by(count, index => "{page.letter(made, index)}").join(" → ")
+  order = made.places.map(place => "{page.letter(place)}").join(" → ")
   page.document("The Snapshots in Order", made.level, seed, """
     <text class='order' x='{page.center}' y='92' font-size='24' font-weight='bold'>{order}</text>
     <text x='{page.center}' y='114'>Each pair of circles with the same number shows why one photo comes before the next.</text>
@@ -81,7 +82,9 @@ fn reason(made: Puzzle, link: Int) -> Text {
   prop = made.props[station]
   was = prop_art.count_at(prop, made.photos[link - 1].stages[station])
   now = prop_art.count_at(prop, made.photos[link].stages[station])
-  "{what_to_count(prop)}: {was} in {page.letter(made, link - 1)}, then {now} in {page.letter(made, link)}."
+  first = page.letter(made.places[link - 1])
+  second = page.letter(made.places[link])
+  "{what_to_count(prop)}: {was} in {first}, then {now} in {second}."
 }
 
 table what_to_count(prop: Prop) -> Str {

@@ -85,6 +85,30 @@ test "different seeds make different puzzles" {
   expect Set.of(List.filled_by(50, seed => make(level, u64(seed)).photos)).size == 50
 }
 
+// All that can be seen of a photo apart from its objects.
+fn looks(view: View, place: Int) -> List<Text> {
+  width = if view.frame.width() > 470 { "wide" } else { "narrow" }
+  ["place {place}", "{view.guests.size} guests", width]
+    + view.guests.flat_map(guest => ["{guest.person.name}", "{guest.pose.name}"])
+}
+
+test "no guest, pose, frame or place on the sheet leans toward the start or the end" {
+  var early = Map<Text, Int>(), total = Map<Text, Int>()
+  for seed in 0..300 {
+    made = make(:medium, u64(seed))
+    for index, photo in made.photos {
+      for look in looks(photo.view, made.places[index]) {
+        total.increment(look)
+        if index < 3 { early.increment(look) }
+      }
+    }
+  }
+
+  // That's six places, three numbers of guests, two widths, six people and four poses.
+  expect total.size == 21
+  for look, count in total { expect 40 * count < 100 * early[look] < 60 * count }
+}
+
 // What a photo shows, from left to right: a count for each object in view, and who hides the
 // others.
 fn contents(made: Puzzle, photo: Photo) -> Text {

@@ -1,8 +1,9 @@
 // What the sheet and the key share: an A4 page, with photos laid out on it in two columns.
 import markup
+import ./evidence { Photo }
 import ./people_art
 import ./picture
-import ./puzzle { Level, Puzzle }
+import ./puzzle { Level, Prop }
 
 // A unit is a quarter of a millimeter.
 pub const width = 840
@@ -24,8 +25,8 @@ pub fn document(title: Str, level: Level, seed: u64, body: Html) -> Text {
   svg.xml() + "\n"
 }
 
-// The letter of the photo that was taken `index`th.
-pub fn letter(made: Puzzle, index: Size) -> Char { Char(u8(Int('A') + made.places[index])) }
+// The letter of the photo that has this place on the sheet.
+pub fn letter(place: Int) -> Char { Char(u8(Int('A') + place)) }
 
 // A print has a white border, which is wider on the left to hold its letter.
 const card_width = picture.width + 44
@@ -49,15 +50,22 @@ pub fn slots(count: Size, top: Int, bottom: Int, gap: Int) -> List<Slot> {
   })
 }
 
-// Draws the print of the photo that was taken `index`th. `marks` go on top of its picture, in the
-// picture's coordinates.
-pub fn print(made: Puzzle, index: Size, slot: Slot, degrees: F64, marks: Html) -> Html {
+// Draws the print of the photo that has this place on the sheet. `marks` go on top of its picture,
+// in the picture's coordinates.
+pub fn print(
+  props: [Prop],
+  photo: Photo,
+  place: Int,
+  slot: Slot,
+  degrees: F64,
+  marks: Html,
+) -> Html {
   """
     <g class='print' transform='translate({slot.x} {slot.y}) rotate({degrees}) scale({slot.scale.to_fixed(3)}) translate({-card_width / 2} {-card_height / 2})'>
     <rect x='3' y='3' width='{card_width}' height='{card_height}' rx='3' fill='#ddd5cb'/>
     <rect width='{card_width}' height='{card_height}' rx='3' fill='#fffdf8' stroke='#a89c8f'/>
-    <text class='letter' x='18' y='36' font-size='28' font-weight='bold'>{letter(made, index)}</text>
-    <g transform='translate(36 8)'>{picture.draw(made, index)}
+    <text class='letter' x='18' y='36' font-size='28' font-weight='bold'>{letter(place)}</text>
+    <g transform='translate(36 8)'>{picture.draw(props, photo, place)}
     <rect width='{picture.width}' height='{picture.height}' fill='none' stroke='#a89c8f'/>{marks}</g></g>
     """
 }

@@ -1,9 +1,10 @@
 // Draws one photo: the room, then the objects, and then the guests in front of them.
 import markup
 import ./camera { Rect, Station }
+import ./evidence { Photo }
 import ./people_art
 import ./prop_art
-import ./puzzle { Puzzle }
+import ./puzzle { Prop }
 import ./room_art
 
 pub const width = 360
@@ -16,15 +17,14 @@ pub proof fn a_frame_fills_its_picture(frame: Rect) {
   claim (frame.right - frame.left) * height == (frame.bottom - frame.top) * width
 }
 
-// Draws the photo that was taken `index`th, with its top left corner at the origin.
+// Draws the photo that has this place on the sheet, with its top left corner at the origin.
 //
 // Each object is clipped to its clue area and each guest to their outline, so that no slip in a
 // drawing can cover or reveal anything that `camera` says it doesn't.
-pub fn draw(made: Puzzle, index: Size) -> Html {
-  photo = made.photos[index]
+pub fn draw(props: [Prop], photo: Photo, place: Int) -> Html {
   frame = photo.view.frame
   var objects = List<Html>()
-  for i, prop in made.props {
+  for i, prop in props {
     station = Station(i)
     art = prop_art.draw(prop, photo.stages[station])
     objects.push(clipped(camera.clue_area(station), """
@@ -35,7 +35,7 @@ pub fn draw(made: Puzzle, index: Size) -> Html {
   guests = photo.view.guests.map(guest => clipped(guest.outline(), people_art.guest(guest)))
   """
     <svg class='picture' width='{width}' height='{height}' viewBox='{view_box(frame)}'>
-    {inked("{room_art.draw(made.props)}{cat(frame, made.places[index])}{objects}{guests}")}
+    {inked("{room_art.draw(props)}{cat(frame, place)}{objects}{guests}")}
     </svg>
     """
 }

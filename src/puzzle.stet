@@ -65,6 +65,16 @@ pub type Puzzle {
   claim any i in 0..@places.size { @places[i] != i }
   claim any i in 0..@places.size { @places[i] != @places.size - 1 - i }
 
+// The photos as they lie on the sheet, from the one that's lettered A.
+pub fn Puzzle.shuffled(self) -> List<Photo> {
+  claim result.size == @photos.size
+  claim every index, place in @places { result[place] == @photos[index] }
+
+  var laid_out = @photos
+  for index, place in @places { laid_out[place] = @photos[index] }
+  laid_out
+}
+
 // The rule that a draft breaks.
 pub type Flaw =
   | too_many_props

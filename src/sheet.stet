@@ -1,5 +1,6 @@
 // The page that the reader gets.
 import markup
+import ./evidence { Photo }
 import ./page
 import ./picture
 import ./prop_art
@@ -9,17 +10,20 @@ import ./puzzle { Level, Prop, Puzzle }
 const tilts = [-1.4, 1.0, 0.9, -1.2, -0.7, 1.4, 1.2, -0.8]
 
 pub fn draw(made: Puzzle, seed: u64) -> Text uses nothing {
-  // The prints are written in the sheet's order, so that the file's order gives nothing away.
+  draw_shuffled(made.level, made.props, made.shuffled(), seed)
+}
+
+// This isn't told the answer, so it can't give that away by a tilt, the cat or the file's order.
+fn draw_shuffled(level: Level, props: [Prop], photos: [Photo], seed: u64) -> Text {
   var prints = List<Html>()
-  for place, slot in page.slots(made.photos.size, 214, 1088, 14) {
-    index = made.places.find(place) else panic("every place has a photo")
-    prints.push(page.print(made, index, slot, tilts[place], ""))
+  for place, slot in page.slots(photos.size, 214, 1088, 14) {
+    prints.push(page.print(props, photos[place], place, slot, tilts[place], ""))
   }
 
-  page.document("Put the Snapshots in Order", made.level, seed, """
-    <text x='{page.center}' y='86'>Oops! Somebody dropped the party photos. In what order were they taken? {advice(made.level)}</text>
+  page.document("Put the Snapshots in Order", level, seed, """
+    <text x='{page.center}' y='86'>Oops! Somebody dropped the party photos. In what order were they taken? {advice(level)}</text>
     <text x='{page.center}' y='106'>Count the things below. They may pause, but they never go back. The guests and the cat prove nothing.</text>
-    {legend(made.props)}{prints}{answer_boxes(made.photos.size)}
+    {legend(props)}{prints}{answer_boxes(photos.size)}
     """)
 }
 
