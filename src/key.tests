@@ -1,5 +1,6 @@
 import ./maker
 import ./puzzle { Level }
+import ./svg_reading { texts }
 
 test "the key has the photos in order, with a circle for each of their links" (
   level: Level,
@@ -30,4 +31,49 @@ test "a level and a seed keep their answer" {
   expect svg.contains(">D → B → H → C → A → E → G → F<")
   expect svg.contains(">Flowers in the painting: 2 in D, then 3 in B.<")
   expect svg.contains(">Wrapped presents: 3 in A, then 2 in E.<")
+}
+
+test "the key gives the order, numbers its links from 1, and ends with its level and seed" (
+  level: Level,
+  seed: u64,
+) {
+  made = maker.make(level, seed)
+  svg = draw(made, seed)
+  letters = made.places.map(place => "{"ABCDEFGH"[place..place + 1]}")
+  expect texts(svg)[1] == letters.join(" → ")
+
+  // After each photo's letter come the numbers on its circles, and then the line below it.
+  for index, print in svg.split_text("class='print'").list()[1..] {
+    var expected: List<Text> = [letters[index]]
+    if index > 0 { expected.push("{index}") }
+    if index + 1 < letters.size {
+      expected.append(["{index + 1}", "{index + 1}", expected_reason(made, index, letters)])
+    } else {
+      expected.push("Level: {level.name}. Seed: {seed}.")
+    }
+
+    expect texts(print) == expected
+  }
+}
+
+table Counted | words: Str {
+  candles     | "Stripes on each candle"
+  cake        | "Slices of cake"
+  scarf       | "Stripes on the scarf"
+  balloons    | "Whole balloons"
+  lemonade    | "Measures of lemonade"
+  painting    | "Flowers in the painting"
+  presents    | "Wrapped presents"
+}
+
+// Why a photo comes before the next, going by the things that are drawn in each.
+fn expected_reason(made: Puzzle, index: Size, letters: [Text]) -> Text {
+  station = made.clues[index]
+  prop = made.props[station]
+  counted = Counted.from_name(prop.name) else panic("every kind has its words")
+  counts = made.photos.map(photo => {
+    prop_art.draw(prop, photo.stages[station]).text().count("class='count'")
+  })
+
+  "{counted.words}: {counts[index]} in {letters[index]}, then {counts[index + 1]} in {letters[index + 1]}."
 }

@@ -7,3 +7,8 @@ test "a guest is painted solid over the very rectangle that's taken to hide thin
 test "no two guests dress alike" {
   expect Set.of(Person.all.map(person => look_of(person).top)).size == Person.all.size
 }
+
+test "no guest's top has a see-through color" {
+  top = look_of(each(Person.all)).top
+  expect top.size == 7 and top.starts_with("#") and top[1..].parse_digits(16) is not none
+}

@@ -1,4 +1,5 @@
 import ./maker
+import ./svg_reading { attribute_names, between, open_tags, texts, x_at }
 
 test "the sheet has the photos in their shuffled places, lettered from A" (
   level: Level,
@@ -19,5 +20,69 @@ test "the legend explains just the objects that are at this party" {
   svg = draw(made, 1)
   for prop in Prop.all {
     expect svg.contains(how_it_changes(prop)) == made.props.has(prop)
+  }
+}
+
+table LegendEntry | words: Str            | count_before: Int | count_after: Int {
+  candles         | "Candles burn down"   | 5                 | 2
+  cake            | "Cake gets eaten"     | 5                 | 2
+  scarf           | "The scarf grows"     | 2                 | 5
+  balloons        | "Balloons pop"        | 5                 | 2
+  lemonade        | "Lemonade is drunk"   | 5                 | 2
+  painting        | "Flowers get painted" | 2                 | 5
+  presents        | "Presents get opened" | 5                 | 2
+}
+
+test "the legend's words and pictures both run forward in time" {
+  prop = each(Prop.all)
+  expected = LegendEntry.from_name(prop.name) else panic("every kind has an entry")
+  svg = legend([prop]).into_text()
+  expect texts(svg) == [expected.words]
+
+  left = between(svg, "translate(-68 0)'>", "<path d='M-12 225h24m-9-9l9 9-9 9'")
+  right = between(svg, "translate(68 0)'>", "<text")
+  expect left.count("class='count'") == expected.count_before
+  expect right.count("class='count'") == expected.count_after
+  expect left.starts_with(prop_art.draw(prop, 1).text())
+  expect right.starts_with(prop_art.draw(prop, 4).text())
+}
+
+test "there's an answer box for each photo, from First on the left to Last on the right" {
+  level = each(Level.all)
+  svg = draw(maker.make(level, 1), 1)
+  box = "width='44' height='44'"
+  expect svg.count(box) == level.photo_count
+  expect x_at(svg, ">First<") < x_at(svg, box)
+  expect x_at(svg, ">Last<") > x_at(svg, box) + 44 * level.photo_count
+}
+
+test "the sheet gives its level's advice, and ends with its level and seed" (
+  level: Level,
+  seed: u64,
+) {
+  words = texts(draw(maker.make(level, seed), seed))
+  hint = if level == :easy { "One thing is in them all." } else { "No one thing will tell you." }
+  expect words[1].ends_with("In what order were they taken? {hint}")
+  expect words[2].contains("They may pause, but they never go back.")
+  expect words.last() == "Level: {level.name}. Seed: {seed}."
+}
+
+// None of these can make what's inside an element see-through, as opacity, a style or a mask can.
+const harmless_attributes: List<Text> = [
+  "xmlns", "class", "x", "y", "width", "height", "viewBox", "transform", "fill", "stroke",
+  "stroke-width", "stroke-linejoin", "stroke-linecap", "font-family", "font-size", "text-anchor",
+]
+
+test "nothing on the sheet lets an object show through a guest" {
+  made = maker.make(each(Level.all), 1)
+  svg = draw(made, 1)
+  guests = made.photos.flat_map(photo => photo.view.guests)
+  expect not guests.is_empty() and not svg.contains("<style")
+  for guest in guests {
+    torso = "<rect x='{guest.torso().left}' y='{guest.torso().top}' width='100'"
+    (before, some(after)) = svg.cut_text(torso) else panic("the torso isn't drawn")
+    for tag in open_tags(before) + [after.cut('>').0] {
+      expect attribute_names(tag).filter(name => not harmless_attributes.has(name)) == []
+    }
   }
 }

@@ -1,0 +1,33 @@
+// Helps the other tests to read the pages. It only knows SVG as this program writes it.
+
+// The words of each <text>, in the order of the file.
+pub fn texts(svg: Str) -> List<Text> {
+  svg.split_text("<text ").list()[1..].map(rest => "{between(rest, ">", "<")}")
+}
+
+// The tags that are still open at the end of `start`, from the outermost.
+pub fn open_tags(start: Str) -> List<Text> {
+  var open = List<Text>()
+  for rest in start.split('<').list()[1..] {
+    tag = rest.cut('>').0
+    if tag.starts_with("/") { _ = open.pop() } else if not tag.ends_with("/") { open.push(tag) }
+  }
+
+  open
+}
+
+pub fn attribute_names(tag: Str) -> List<Text> {
+  tag.words().filter(word => word.contains("='")).map(word => "{word.cut('=').0}")
+}
+
+// The `x` of the element in which `marker` first appears.
+pub fn x_at(svg: Str, marker: Str) -> Int {
+  (before, some(_)) = svg.cut_text(marker) else panic("the marker is missing")
+  between(before.cut_last('<').1 else panic("no tag is open"), " x='", "'").to_int()
+    else panic("x isn't a whole number")
+}
+
+pub fn between(text: Str, start: Str, end: Str) -> Text {
+  (_, some(rest)) = text.cut_text(start) else panic("the start is missing")
+  rest.cut_text(end).0
+}
