@@ -21,6 +21,15 @@ Options is cli.Cli {
 type KeyOverSheet {}
 
 fn run(options: Options) {
+  // Both pages are of the one puzzle that was asked for, and are given the seed that made it.
+  claim maker.make.calls.size <= 1
+  claim before maker.make(level, seed) {
+    level == options.level and (options.seed is none or options.seed == seed)
+  }
+
+  claim before sheet.draw(drawn, shown) { maker.make(seed: shown) returned drawn }
+  claim before key.draw(drawn, shown) { maker.make(seed: shown) returned drawn }
+
   // A random seed is kept short, since people copy it from the foot of the sheet.
   seed = options.seed else u64(Random.below(1_000_000))
   made = maker.make(options.level, seed)

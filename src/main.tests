@@ -1,5 +1,5 @@
 // These tests run the real main on a simulated machine.
-import server/scenarios { CommandResult, read_file, run_command }
+import server/scenarios { CommandResult, read_file, run_command, write_file }
 
 fn with_tool(scene: fn()) { scenarios.run(main, autostart: false, scene) }
 
@@ -35,6 +35,32 @@ test "saves the key of the same puzzle as the sheet" with scenarios {
   })
 }
 
+test "a key that's made later is the one that came with the sheet" with scenarios {
+  options = "--level {each(Level.all).name} --seed {each("0", "18446744073709551615")}"
+  with_tool(() => {
+    expect run_command("{options} --out sheet.svg --key key.svg") == CommandResult {}
+    again = run_command("{options} --key later.svg")
+    expect again.exit_code == 0 and read_file("sheet.svg") == again.stdout
+    expect read_file("later.svg") is some(later) and read_file("key.svg") == later
+  })
+}
+
+test "random seeds differ, and are below a million" with scenarios {
+  with_tool(() => {
+    seeds = List.filled_by(20, _ => seed_on(run_command("--level easy").stdout))
+    expect Set.of(seeds).size == 20 and seeds.all(seed => seed < 1_000_000)
+  })
+}
+
+test "existing files are replaced" with scenarios {
+  with_tool(() => {
+    for name in ["sheet.svg", "key.svg"] { write_file(name, "old ".repeat(50_000)) }
+    expect run_command("-s 7 -o sheet.svg -k key.svg") == CommandResult {}
+    expect read_file("sheet.svg") == sheet_of(:medium, 7)
+    expect read_file("key.svg") == key.draw(maker.make(:medium, 7), 7)
+  })
+}
+
 test "the key is never saved over the sheet" with scenarios {
   with_tool(() => {
     expect run_command("-s 7 -o page.svg -k ./page.svg") == CommandResult {
@@ -60,6 +86,11 @@ test "a file that can't be saved exits with 1" with scenarios {
     expect run_command("-o nowhere/sheet.svg") == CommandResult {
       exit_code: 1,
       stderr: "snapshots: \"nowhere/sheet.svg\": no such file or folder\n",
+    }
+
+    expect run_command("-o sheet.svg -k nowhere/key.svg") == CommandResult {
+      exit_code: 1,
+      stderr: "snapshots: \"nowhere/key.svg\": no such file or folder\n",
     }
   })
 }
