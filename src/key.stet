@@ -65,7 +65,7 @@ table oval_around(prop: Prop) -> Oval {
 
 fn badge(link: Int) -> Html {
   """
-    <circle r='10' fill='{link_colors[link - 1]}' stroke='#fff' stroke-width='1.5'/>
+    <circle class='badge' r='10' fill='{link_colors[link - 1]}' stroke='#fff' stroke-width='1.5'/>
     <text y='5' font-family='Helvetica, Liberation Sans, sans-serif' font-size='14' font-weight='bold' fill='#fff'>{link}</text>
     """
 }

@@ -53,12 +53,12 @@ fn legend(props: [Prop]) -> Html {
     x = page.margin + (page.width - 2 * page.margin) * (2 * i + 1) / (2 * props.size)
     pair = picture.inked("""
       <g transform='translate(-68 0)'>{prop_art.draw(prop, stage_before_arrow)}</g>
-      <path d='M-12 225h24m-9-9l9 9-9 9' fill='none' stroke-width='4'/>
+      <path d='M-12 225h24m-9-9l9 9-9 9' class='arrow' fill='none' stroke-width='4'/>
       <g transform='translate(68 0)'>{prop_art.draw(prop, stage_after_arrow)}</g>
       """)
     entries.push("""
-      <g transform='translate({x} 127) scale(0.44) translate(0 -160)'>{pair}</g>
-      <text x='{x}' y='200' font-size='12'>{how_it_changes(prop)}</text>
+      <g class='legend {prop.name}' transform='translate({x} 127) scale(0.44) translate(0 -160)'>{pair}</g>
+      <text class='label' x='{x}' y='200' font-size='12'>{how_it_changes(prop)}</text>
       """)
   }
 
@@ -73,8 +73,10 @@ fn answer_boxes(count: Size) -> Html {
   var boxes = List<Html>()
   for i in 0..count {
     x = left + 66 * i
-    boxes.push("<rect x='{x}' y='1096' width='44' height='44' rx='6'/>")
-    if i > 0 { boxes.push("<path d='M{x - 17} 1118h12m-5-5l5 5-5 5'/>") }
+    boxes.push("<rect class='box' x='{x}' y='1096' width='44' height='44' rx='6'/>")
+    if i > 0 {
+      boxes.push("<path class='arrow' d='M{x - 17} 1118h12m-5-5l5 5-5 5'/>")
+    }
   }
 
   """

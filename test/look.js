@@ -14,7 +14,11 @@ function samplePoints(element, steps) {
 
 const isOnTop = (element, point) => element.contains(document.elementFromPoint(...point));
 const nameOf = (prop) => prop.classList[1];
-const countables = (prop) => [...prop.querySelectorAll(".count")];
+const all = (selector, within = document) => [...within.querySelectorAll(selector)];
+const countables = (prop) => all(".count", prop);
+const middleOf = (element) => samplePoints(element, 1)[0];
+const xOf = (element) => middleOf(element)[0];
+const isInView = (thing) => samplePoints(thing, 4).some((point) => isOnTop(thing, point));
 
 // Whether all of an element is inside the <svg> that clips it.
 function fitsIn(element, svg) {
@@ -37,7 +41,7 @@ function lookAtProp(prop, picture) {
   return {
     isGlimpsed: points.some((point) => isOnTop(prop, point)),
     isWhole: fitsIn(prop, picture) && fitsIn(prop, prop.ownerSVGElement) && !points.some(isBehindGuest),
-    count: countables(prop).filter((thing) => samplePoints(thing, 4).some((p) => isOnTop(thing, p))).length,
+    count: countables(prop).filter(isInView).length,
   };
 }
 
@@ -45,31 +49,93 @@ function lookAtProp(prop, picture) {
 function propsInside(ring, props) {
   const toRing = ring.getScreenCTM().inverse();
   const isInside = (thing) =>
-    ring.isPointInFill(new DOMPoint(...samplePoints(thing, 1)[0]).matrixTransform(toRing));
+    ring.isPointInFill(new DOMPoint(...middleOf(thing)).matrixTransform(toRing));
   return props.filter((prop) => countables(prop).every(isInside)).map(nameOf);
+}
+
+// The number that can be read on a badge, or null if it's covered.
+const numberOn = (badge) =>
+  isOnTop(badge.nextElementSibling, middleOf(badge)) ? badge.nextElementSibling.textContent : null;
+
+// A reader matches a number to a ring by its color, and by its touching the ring.
+function lookAtRing(ring, print, props) {
+  const area = ring.getBoundingClientRect();
+  const isOnRing = (badge) => {
+    const [x, y] = middleOf(badge);
+    return area.left < x && x < area.right && area.top < y && y < area.bottom;
+  };
+  const color = getComputedStyle(ring).stroke;
+  const badges = all(".badge", print).filter((badge) => isOnRing(badge) && getComputedStyle(badge).fill === color);
+  return { numbers: badges.map(numberOn), props: propsInside(ring, props) };
+}
+
+// An arrow's head is the part that's off its middle line.
+function pointsRight(arrow) {
+  const [x, y] = middleOf(arrow);
+  const reach = arrow.getBoundingClientRect().height / 4;
+  const head = Array.from({ length: 40 }, (_, i) => arrow.getPointAtLength((arrow.getTotalLength() * i) / 40))
+    .map((point) => point.matrixTransform(arrow.getScreenCTM()))
+    .filter((point) => Math.abs(point.y - y) > reach);
+  return head.reduce((sum, point) => sum + point.x - x, 0) > 0;
+}
+
+function lookAtLegendEntry(entry) {
+  const arrowX = xOf(entry.querySelector(".arrow"));
+  const things = countables(entry).filter(isInView);
+  const area = entry.getBoundingClientRect();
+  const labels = all(".label").filter((label) => area.left < xOf(label) && xOf(label) < area.right);
+  return {
+    name: nameOf(entry),
+    labels: labels.map((label) => label.textContent),
+    counts: [things.filter((thing) => xOf(thing) < arrowX).length, things.filter((thing) => xOf(thing) > arrowX).length],
+  };
+}
+
+// The answer boxes, and the words that are level with them, from left to right.
+function answerRow() {
+  const row = document.querySelector(".box").getBoundingClientRect();
+  return all(".box, text")
+    .filter((element) => row.top < middleOf(element)[1] && middleOf(element)[1] < row.bottom)
+    .sort((a, b) => xOf(a) - xOf(b))
+    .map((element) => element.textContent || "box");
 }
 
 function lookAtPrint(print, isKey) {
   const picture = print.querySelector(".picture");
-  const props = [...picture.querySelectorAll(".prop")];
+  const props = all(".prop", picture);
   const seen = { letter: print.querySelector(".letter").textContent, source: picture.outerHTML };
   if (isKey) {
-    seen.circled = Object.fromEntries(
-      [...print.querySelectorAll(".link")].map((link) => [link.classList[1], propsInside(link.lastChild, props)]),
-    );
+    seen.rings = all(".link", print).map((link) => lookAtRing(link.lastChild, print, props));
+    seen.counts = Object.fromEntries(props.map((prop) => [nameOf(prop), countables(prop).filter(isInView).length]));
   } else {
     seen.props = Object.fromEntries(props.map((prop) => [nameOf(prop), lookAtProp(prop, picture)]));
   }
   return seen;
 }
 
-const pages = [...document.querySelectorAll("template")].map((template) => {
-  document.body.replaceChildren(template.content);
-  const order = document.querySelector(".order")?.textContent;
+function lookAtKey() {
   return {
-    order,
-    reasons: [...document.querySelectorAll(".reason")].map((reason) => reason.textContent),
-    prints: [...document.querySelectorAll(".print")].map((print) => lookAtPrint(print, order !== undefined)),
+    order: document.querySelector(".order").textContent,
+    reasons: all(".reason").map((reason) => ({
+      number: numberOn(reason.parentNode.querySelector(".badge")),
+      words: reason.textContent,
+    })),
+    prints: all(".print").map((print) => lookAtPrint(print, true)),
   };
+}
+
+function lookAtSheet() {
+  return {
+    legend: all(".legend").map(lookAtLegendEntry),
+    arrowsPointRight: all(".arrow").map(pointsRight),
+    answerRow: answerRow(),
+    prints: all(".print").map((print) => lookAtPrint(print, false)),
+  };
+}
+
+const pages = all("template").map((template) => {
+  document.body.replaceChildren(template.content);
+  const lowest = all("text").reduce((a, b) => (middleOf(a)[1] > middleOf(b)[1] ? a : b));
+  return { foot: lowest.textContent, ...(document.querySelector(".order") ? lookAtKey() : lookAtSheet()) };
 });
 document.body.textContent = JSON.stringify(pages);

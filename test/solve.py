@@ -6,13 +6,19 @@ import os
 import shutil
 import subprocess
 import sys
+from itertools import combinations
 from pathlib import Path
 from xml.etree import ElementTree
 
 PUZZLES = [(level, seed) for level in ["easy", "medium", "hard"] for seed in range(8)]
 
-# As the sheet's legend says, these two grow, and the rest dwindle.
+# These two grow, and the rest dwindle. Each sheet's legend has to say the same.
 GROWING = {"scarf", "painting"}
+LABELS = {
+    "candles": "Candles burn down", "cake": "Cake gets eaten", "scarf": "The scarf grows",
+    "balloons": "Balloons pop", "lemonade": "Lemonade is drunk", "painting": "Flowers get painted",
+    "presents": "Presents get opened",
+}
 WORDS = {
     "candles": "candle", "cake": "cake", "scarf": "scarf", "balloons": "balloons",
     "lemonade": "lemonade", "painting": "painting", "presents": "presents",
@@ -56,7 +62,30 @@ def orders(counts, props):
             yield from (letter + order for order in orders(rest, props))
 
 
-def check(level, sheet, key):
+def check_instructions(sheet, props):
+    """The legend and the answer boxes have to tell the reader which way time runs."""
+    assert sorted(entry["name"] for entry in sheet["legend"]) == sorted(props), "the legend isn't this party's"
+    for entry in sheet["legend"]:
+        prop, (left, right) = entry["name"], entry["counts"]
+        assert entry["labels"] == [LABELS[prop]], f"{prop} is labeled {entry['labels']}"
+        assert min(left, right) > 0, f"the legend doesn't show {prop} twice"
+        assert is_earlier(prop, {prop: left}, {prop: right}), f"the legend takes {prop} from {left} to {right}"
+
+    photo_count = len(sheet["prints"])
+    assert sheet["answerRow"] == ["First", *["box"] * photo_count, "Last"], sheet["answerRow"]
+    assert sheet["arrowsPointRight"] == [True] * (len(props) + photo_count - 1), "an arrow points back"
+
+
+def circled(photo, link):
+    """Returns the object in the ring that carries this link's number."""
+    found = [ring["props"] for ring in photo["rings"] if ring["numbers"] == [str(link)]]
+    assert [len(props) for props in found] == [1], f"{photo['letter']} has {photo['rings']} for link {link}"
+    return found[0][0]
+
+
+def check(level, seed, sheet, key):
+    assert sheet["foot"] == key["foot"] == f"Level: {level}. Seed: {seed}.", (sheet["foot"], key["foot"])
+
     counts = {}
     for photo in sheet["prints"]:
         in_view = {name: prop for name, prop in photo["props"].items() if prop["isGlimpsed"]}
@@ -65,26 +94,34 @@ def check(level, sheet, key):
         counts[photo["letter"]] = {name: prop["count"] for name, prop in in_view.items()}
 
     props = list(sheet["prints"][0]["props"])
+    check_instructions(sheet, props)
     answer = key["order"].replace(" → ", "")
     assert list(orders(counts, props)) == [answer], f"{answer} isn't the one order for {counts}"
     assert "".join(counts) not in [answer, answer[::-1]], "the sheet isn't shuffled"
 
-    is_one_enough = any(all(order == answer for order in orders(counts, [prop])) for prop in props)
-    assert is_one_enough == (level == "easy"), "one object is enough on the easy level alone"
+    def are_enough(count):
+        return any(all(order == answer for order in orders(counts, some)) for some in combinations(props, count))
+
+    assert are_enough(1) == (level == "easy"), "one object is enough on the easy level alone"
+    assert not are_enough({"easy": 0, "medium": 2, "hard": 3}[level]), "too few objects are enough"
 
     sources = {photo["letter"]: photo["source"] for photo in sheet["prints"]}
     assert [(photo["letter"], photo["source"]) for photo in key["prints"]] == [
         (letter, sources[letter]) for letter in answer
     ], "the key's photos aren't the sheet's"
 
-    assert len(key["reasons"]) == len(answer) - 1
-    assert sum(len(photo["circled"]) for photo in key["prints"]) == 2 * len(key["reasons"])
+    for photo in key["prints"]:
+        uncovered = {name: count for name, count in photo["counts"].items() if count}
+        assert uncovered == counts[photo["letter"]], f"the key's marks hide something in {photo['letter']}"
+
+    assert [reason["number"] for reason in key["reasons"]] == [str(link) for link in range(1, len(answer))]
+    assert sum(len(photo["rings"]) for photo in key["prints"]) == 2 * len(key["reasons"])
     for link, reason in enumerate(key["reasons"], 1):
         first, second = answer[link - 1 : link + 1]
-        [prop], [again] = (photo["circled"][f"link-{link}"] for photo in key["prints"][link - 1 : link + 1])
+        prop, again = (circled(photo, link) for photo in key["prints"][link - 1 : link + 1])
         assert prop == again and is_earlier(prop, counts[first], counts[second]), f"link {link} proves nothing"
         ending = f"{WORDS[prop]}: {counts[first][prop]} in {first}, then {counts[second][prop]} in {second}."
-        assert reason.endswith(ending), f"{reason!r} should end with {ending!r}"
+        assert reason["words"].endswith(ending), f"{reason['words']!r} should end with {ending!r}"
     return {(prop, count) for seen in counts.values() for prop, count in seen.items()}
 
 
@@ -98,7 +135,7 @@ def main():
     counted = set()
     for (level, seed), sheet, key in zip(PUZZLES, seen[::2], seen[1::2]):
         print(level, seed, file=sys.stderr)
-        counted |= check(level, sheet, key)
+        counted |= check(level, seed, sheet, key)
 
     unseen = {(prop, count) for prop in WORDS for count in range(1, 7)} - counted
     assert not unseen, f"these puzzles never show {sorted(unseen)}, so add some"
