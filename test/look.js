@@ -19,6 +19,7 @@ const countables = (prop) => all(".count", prop);
 const middleOf = (element) => samplePoints(element, 1)[0];
 const xOf = (element) => middleOf(element)[0];
 const isInView = (thing) => samplePoints(thing, 4).some((point) => isOnTop(thing, point));
+const isGlimpsed = (prop) => samplePoints(prop, 12).some((point) => isOnTop(prop, point));
 
 // Whether all of an element is inside the <svg> that clips it.
 function fitsIn(element, svg) {
@@ -39,7 +40,7 @@ function lookAtProp(prop, picture) {
     return stack.some((element) => prop.contains(element)) && !prop.contains(stack[0]);
   };
   return {
-    isGlimpsed: points.some((point) => isOnTop(prop, point)),
+    isGlimpsed: isGlimpsed(prop),
     isWhole: fitsIn(prop, picture) && fitsIn(prop, prop.ownerSVGElement) && !points.some(isBehindGuest),
     count: countables(prop).filter(isInView).length,
   };
@@ -125,7 +126,10 @@ function lookAtKey() {
 }
 
 function lookAtSheet() {
+  const shown = all(".prop").filter(isGlimpsed);
+  const hidden = all(".prop").filter((prop) => !shown.includes(prop));
   return {
+    comparePaint: startPainting(document.body.firstElementChild, hidden, shown.flatMap(countables)),
     legend: all(".legend").map(lookAtLegendEntry),
     arrowsPointRight: all(".arrow").map(pointsRight),
     answerRow: answerRow(),
@@ -138,4 +142,8 @@ const pages = all("template").map((template) => {
   const lowest = all("text").reduce((a, b) => (middleOf(a)[1] > middleOf(b)[1] ? a : b));
   return { foot: lowest.textContent, ...(document.querySelector(".order") ? lookAtKey() : lookAtSheet()) };
 });
-document.body.textContent = JSON.stringify(pages);
+
+// The page isn't loaded until all of paint.js's pictures are.
+window.onload = () => {
+  document.body.textContent = JSON.stringify(pages.map((page) => ({ ...page, paint: page.comparePaint?.() })));
+};

@@ -36,7 +36,7 @@ def make_pages(level, seed):
 
 def look_at(pages):
     templates = "".join(f"<template>{page}</template>" for page in pages)
-    script = Path(__file__).with_name("look.js").read_text()
+    script = "".join(Path(__file__).with_name(name).read_text() for name in ["paint.js", "look.js"])
     page = Path("pages.html").resolve()
     page.write_text(f"<meta charset=utf-8><body>{templates}<script>{script}</script>", encoding="utf-8")
     options = ["--headless", "--no-sandbox", "--window-size=900,1400", "--user-data-dir=profile"]
@@ -76,6 +76,14 @@ def check_instructions(sheet, props):
     assert sheet["arrowsPointRight"] == [True] * (len(props) + photo_count - 1), "an arrow points back"
 
 
+def check_paint(paint, counts):
+    """A hidden object has to leave no trace, and each thing that's counted has to be plain to see."""
+    assert paint["fromHidden"] == 0, f"hidden objects show in {paint['fromHidden']} pixels"
+    shares = paint["sharesPainted"]
+    assert len(shares) == sum(sum(seen.values()) for seen in counts.values())
+    assert min(shares) > 0.25, f"a thing to count stands out in only {min(shares):.0%} of its area"
+
+
 def circled(photo, link):
     """Returns the object in the ring that carries this link's number."""
     found = [ring["props"] for ring in photo["rings"] if ring["numbers"] == [str(link)]]
@@ -93,6 +101,7 @@ def check(level, seed, sheet, key):
         assert len(in_view) < len(photo["props"]), f"{photo['letter']} hides nothing"
         counts[photo["letter"]] = {name: prop["count"] for name, prop in in_view.items()}
 
+    check_paint(sheet["paint"], counts)
     props = list(sheet["prints"][0]["props"])
     check_instructions(sheet, props)
     answer = key["order"].replace(" → ", "")

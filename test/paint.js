@@ -1,0 +1,61 @@
+// Runs in the browser with look.js. What's on top at a point may still be see-through, or too faint
+// to see, so this paints a sheet with some things left out, and compares the pixels.
+
+// Starts to load a picture of the page without these elements.
+function imageWithout(page, elements) {
+  for (const element of elements) element.setAttribute("display", "none");
+  const image = new Image();
+  image.src = "data:image/svg+xml," + encodeURIComponent(new XMLSerializer().serializeToString(page));
+  for (const element of elements) element.removeAttribute("display");
+  return image;
+}
+
+function pixelsOf(image) {
+  const canvas = new OffscreenCanvas(image.width, image.height).getContext("2d", { willReadFrequently: true });
+  canvas.drawImage(image, 0, 0);
+  return canvas.getImageData(0, 0, image.width, image.height);
+}
+
+// The pixels of an area that differ by more than `tolerance`, out of 255, in some color.
+function changedPixels(before, after, area, tolerance) {
+  const changed = [];
+  for (let y = Math.round(area.top); y < Math.round(area.bottom); y++) {
+    for (let x = Math.round(area.left); x < Math.round(area.right); x++) {
+      const at = 4 * (y * before.width + x);
+      const differs = (color) => Math.abs(before.data[at + color] - after.data[at + color]) > tolerance;
+      if (differs(0) || differs(1) || differs(2)) changed.push([x, y]);
+    }
+  }
+  return changed;
+}
+
+// Returns a test of whether a picture's own edge runs through a pixel. Smoothing gives such a pixel
+// a trace of whatever is cropped just outside, which isn't in the picture at any size.
+function edgeOf(picture, origin) {
+  const toPicture = picture.parentNode.getScreenCTM().inverse();
+  const [width, height] = [picture.width.baseVal.value, picture.height.baseVal.value];
+  const isInside = (x, y) => {
+    const point = new DOMPoint(origin.x + x, origin.y + y).matrixTransform(toPicture);
+    return 0 <= point.x && point.x <= width && 0 <= point.y && point.y <= height;
+  };
+  return ([x, y]) => new Set([isInside(x, y), isInside(x + 1, y), isInside(x, y + 1), isInside(x + 1, y + 1)]).size > 1;
+}
+
+// Returns a function that compares the pictures, which can be called once they have loaded.
+function startPainting(page, hiddenProps, shownThings) {
+  const origin = page.getBoundingClientRect();
+  const edges = [...page.querySelectorAll(".picture")].map((picture) => edgeOf(picture, origin));
+  const areas = shownThings
+    .map((thing) => thing.getBoundingClientRect())
+    .map((box) => new DOMRect(box.x - origin.x, box.y - origin.y, box.width, box.height));
+  const images = [[], hiddenProps, shownThings].map((elements) => imageWithout(page, elements));
+
+  return () => {
+    const [whole, withoutHidden, withoutShown] = images.map(pixelsOf);
+    const traces = changedPixels(whole, withoutHidden, new DOMRect(0, 0, whole.width, whole.height), 0);
+    return {
+      fromHidden: traces.filter((pixel) => !edges.some((isOnEdge) => isOnEdge(pixel))).length,
+      sharesPainted: areas.map((area) => changedPixels(whole, withoutShown, area, 48).length / (area.width * area.height)),
+    };
+  };
+}
