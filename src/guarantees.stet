@@ -90,10 +90,5 @@ pub proof fn one_object_is_never_enough(puzzle: Puzzle, station: Station) {
       and fits(swapped(photos.size, at), photos, station)
   }
 
-  // The object fails to link some photo to the one before it, so those two can change places.
-  prove not evidence.tells_whole_story(station, photos) by {
-    prove if station >= puzzle.props.size { not proves_before(station, photos[0], photos[1]) }
-  }
-
-  prove any at in 1..photos.size { not proves_before(station, photos[at - 1], photos[at]) }
+  too_few_objects_fit_a_wrong_order(puzzle, [station])
 }
