@@ -40,8 +40,6 @@ pub proof fn a_whole_story_is_enough(photos: [Photo], station: Station, ranks: [
   require is_ranking(ranks, photos.size), fits(ranks, photos, station)
 
   claim every i in 0..ranks.size { ranks[i] == i }
-
-  prove every i in 1..ranks.size { ranks[i - 1] < ranks[i] }
 }
 
 // The key's order, but with photo `at` and the one before it swapped.

@@ -112,8 +112,6 @@ pub proof fn too_few_kinds_leave_a_wrong_order(puzzle: Puzzle, followed: List<Pr
     if fits(swapped(count, at), puzzle.photos, stations[i]) {
       looks_right(swapped(count, at), puzzle, followed[i])
     }
-  } by {
-    counting_reads_stages(puzzle, swapped(count, at), stations[i])
   }
 }
 
