@@ -19,6 +19,8 @@
 5. Every picture hides something, by its edge or by a guest, but never leaves me half of it to count.
 6. The sheet is shuffled: it's never laid out in the right order, or in the reverse of it.
 7. The same level and seed give the same puzzle, so a key that I print later fits my sheet.
+8. The legend and the answer boxes show time running the way that it does in the photos.
+9. Only the objects in the legend say anything about the time. The guests and the cat don't.
 
 ## Other rules
 
@@ -27,7 +29,6 @@
 - An object has one to six things to count. It may stay the same between two photos, or jump by
   several.
 - Each object in the legend can be seen to change between some two photos.
-- Only the objects in the legend say anything about the time. The guests and the cat don't.
 - Where several objects link two photos, the key circles just one of them.
 - A seed is a whole number from 0 to 2^64 - 1. One that's picked at random is below a million.
 - Existing files are replaced. If `--key` names the same file as `--out`, the sheet is saved, the key

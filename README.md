@@ -24,22 +24,42 @@ It exits with 1 if it can't save a file, and with 2 for a wrong option.
 The program stages parties at random, and keeps the first that passes its checks. These rules are
 **checked for every puzzle**, and it's proved that no puzzle can be made without passing them:
 
-- No change runs backward, in view or out of it.
+- It has as many photos and objects as the table says. Candles, a cake and a scarf are among them,
+  and no kind of object is there twice.
+- No change runs backward, in view or out of it, and each object is seen to change.
 - Each photo is linked to the next by an object that has changed, and is in full view in both.
-- Above the easy level, no one object makes all of those links.
-- Every photo hides an object, and leaves none half hidden.
+- On the easy level, one object makes all of those links. On medium no two do, and on hard no three.
+- Every photo hides an object, leaves none half hidden, and has the shape of its print.
 - The sheet's layout has each photo once, and isn't the answer or its reverse.
 
-From those, it's **proved** (src/guarantees.stet) that the key's order fits what's in view, that no
-other order does, and that above the easy level each object alone fits a wrong order too. It's also
-proved that no point of an object "in full view" is cropped or behind a guest, and that every point
-of a hidden one is. All of that is about a plan of the scene, in which objects and guests are
-rectangles.
+From those, this is **proved** (src/reader.stet) for a reader who tells objects apart by their kind,
+counts what's in view, and takes each direction from the two counts in the legend:
 
-The rest is **only tested**:
+- The key's order fits what they count, and no other order does.
+- One object is enough on the easy level. Any two on medium, or three on hard, fit a wrong order too.
+- Each step of a change adds to the scarf or the painting, or takes from any other object, as the
+  legend's counts do. A count is always from 1 to 6.
 
-- That the drawn pages match the plan. test/solve.py has Chromium draw 24 puzzles, counts what can
-  really be seen, searches all the orders, and compares the result with the key's letters, circles
-  and captions. It's skipped if there's no Chromium.
-- That the search finds a puzzle for any seed, and that a level and a seed always give the same one.
-- The numbers in the table above.
+It's also proved that no point of an object "in full view" is cropped or behind a guest, and that
+every point of a hidden one is. And a run makes one puzzle, from the level and seed that were asked
+for, and draws both pages from that puzzle and seed. The compiler sees to it that making and drawing
+a puzzle use no clock, file or other source of chance.
+
+**The proofs stop at a plan** of the scene, in which objects and guests are rectangles and a count is
+a number. None of them is about the SVG. The rest is **only tested**:
+
+- That the pages match the plan. `stet test` reads their source for the number of things drawn, the
+  legend's words and pictures, the answer boxes, the key's numbers and captions, the seed at the
+  foot, and any attribute that could make a guest see-through.
+- That they look that way too. test/solve.py has Chromium draw 24 puzzles, reads each legend, counts
+  what can really be seen, searches all the orders, and compares the result with the key's letters,
+  numbered circles and captions. It also compares pixels, to see that hidden objects leave no trace
+  inside a picture and that each counted thing stands out. It's skipped if there's no Chromium.
+- That only the objects tell the time. The code that lays out the sheet isn't given the answer, and
+  tests show that the room, the guests and the cat are drawn alike at any stage. Over 300 medium
+  puzzles, no guest, pose, width of frame or place on the sheet leans toward the start or the end.
+- That the search finds a puzzle for any seed.
+- That a level and a seed keep their puzzle when the program changes. The tests pin the plans of 315.
+- Saving the files, and the exit codes.
+
+Hidden objects are still in the SVG file, so someone who opens it in an editor can uncover them.
