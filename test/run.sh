@@ -8,4 +8,10 @@ set -eu
 cmp printed.svg sheet.svg
 [ "$(grep -c "class='print'" sheet.svg)" = 8 ]
 
+# The key doesn't replace a sheet that the shell is sending to the same file.
+status=0
+"$PROGRAM" --level hard --seed 18446744073709551615 --key page.svg > page.svg || status=$?
+cmp page.svg sheet.svg
+[ "$status" = 2 ]
+
 "$PROGRAM" --help | grep -q usage
