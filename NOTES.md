@@ -31,5 +31,5 @@
 - Each object in the legend can be seen to change between some two photos.
 - Where several objects link two photos, the key circles just one of them.
 - A seed is a whole number from 0 to 2^64 - 1. One that's picked at random is below a million.
-- Existing files are replaced. If `--key` names the same file as `--out`, the sheet is saved, the key
-  isn't, and the exit code is 2.
+- Existing files are replaced. If `--key` names the file or pipe that the sheet goes to, whether by
+  `--out` or by standard output, the sheet is saved, the key isn't, and the exit code is 2.

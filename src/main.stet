@@ -20,6 +20,13 @@ Options is cli.Cli {
 
 type KeyOverSheet {}
 
+// Whether the key is going to the same file or pipe as the sheet, by whatever name.
+fn is_key_over_sheet(options: Options) -> Bool {
+  key_file = options.key else return false
+  sheet_path: Path = options.out?.path() else "/dev/stdout"
+  io.is_same_file(sheet_path, key_file.path())
+}
+
 fn run(options: Options) {
   // Both pages are of the one puzzle that was asked for, and are given the seed that made it.
   claim maker.make.calls.size <= 1
@@ -33,15 +40,14 @@ fn run(options: Options) {
   // A random seed is kept short, since people copy it from the foot of the sheet.
   seed = options.seed else u64(Random.below(1_000_000))
   made = maker.make(options.level, seed)
+
+  // This is asked on both sides of the save. Before it, the sheet's file may be missing. After it,
+  // standard output may still lead to the file that was replaced.
+  was_key_over_sheet = is_key_over_sheet(options)
   io.save_or_print(options.out?.path(), add => add(sheet.draw(made, seed)))
+  if was_key_over_sheet or is_key_over_sheet(options) { fail KeyOverSheet {} }
 
   key_file = options.key else return
-
-  // This is asked once the sheet exists, since two names for a missing file can't be compared.
-  if options.out is some(out) and io.is_same_file(out.path(), key_file.path()) {
-    fail KeyOverSheet {}
-  }
-
   io.save_or_print(key_file.path(), add => add(key.draw(made, seed)))
 }
 
