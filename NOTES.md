@@ -8,6 +8,15 @@
 - The spec doesn't say whether a half-hidden object counts toward "no single object is enough". A
   reader might peek at it, or miscount it. So the question never comes up: the part of an object that
   changes is either wholly in view or wholly out of it.
+- Will sheets be handed out as files? Hidden objects are drawn and then covered or cropped, so an
+  editor can uncover them. Then two objects order 96% of medium sheets, and one orders 5%. They could
+  be left out of the file, though the seed at the foot would still give the key to anyone who has
+  the program.
+- An easy sheet says "One thing is in them all." In 9% of them, such as seed 19, a second thing is in
+  them all too, and isn't enough by itself. The answer is still unique. The hint could be reworded,
+  or those puzzles refused, which would change what their seeds give.
+- The spec names no paper size, and the pages are A4. Chromium prints a sheet on two pages of US
+  Letter unless it's scaled down. An option could choose the size.
 
 ## Rules that must always hold
 

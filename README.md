@@ -17,7 +17,8 @@ Both files are A4 pages in SVG, with the level and the seed at the foot.
 | medium (the default) | 6 | 5 | at least 3 |
 | hard | 8 | 6 | at least 4 |
 
-It exits with 1 if it can't save a file, and with 2 for a wrong option.
+It exits with 1 if it can't save a file, and with 2 for a wrong option, which includes a `--key` that
+names the sheet's own file.
 
 ## What's proved, checked and tested
 
@@ -46,7 +47,8 @@ for, and draws both pages from that puzzle and seed. The compiler sees to it tha
 a puzzle use no clock, file or other source of chance.
 
 **The proofs stop at a plan** of the scene, in which objects and guests are rectangles and a count is
-a number. None of them is about the SVG. The rest is **only tested**:
+a number. An object's rectangle holds just the part that changes, so its table, chair or easel may be
+partly hidden. No proof is about the SVG. The rest is **only tested**:
 
 - That the pages match the plan. `stet test` reads their source for the number of things drawn, the
   legend's words and pictures, the answer boxes, the key's numbers and captions, the seed at the
@@ -58,8 +60,8 @@ a number. None of them is about the SVG. The rest is **only tested**:
 - That only the objects tell the time. The code that lays out the sheet isn't given the answer, and
   tests show that the room, the guests and the cat are drawn alike at any stage. Over 300 medium
   puzzles, no guest, pose, width of frame or place on the sheet leans toward the start or the end.
-- That the search finds a puzzle for any seed.
+- That the search finds a puzzle, on a sample of seeds. The proofs would let it give up.
 - That a level and a seed keep their puzzle when the program changes. The tests pin the plans of 315.
-- Saving the files, and the exit codes.
+- That each page is saved whole, in the place that was asked for, and the exit codes.
 
 Hidden objects are still in the SVG file, so someone who opens it in an editor can uncover them.
