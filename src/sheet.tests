@@ -67,6 +67,13 @@ test "the sheet gives its level's advice, and ends with its level and seed" (
   expect words.last() == "Level: {level.name}. Seed: {seed}."
 }
 
+test "an easy sheet with two things in every photo only says that one is enough" {
+  made = maker.make(:easy, 19)
+  in_them_all = [0, 1, 2, 3].filter(station => made.photos.all(photo => photo.view.shows(station)))
+  expect in_them_all.map(station => made.props[station]) == [:candles, :scarf]
+  expect texts(draw(made, 19))[1].cut('?').1 == " One thing is enough to tell you."
+}
+
 // None of these can make what's inside an element see-through, as opacity, a style or a mask can.
 const harmless_attributes: List<Text> = [
   "xmlns", "class", "x", "y", "width", "height", "viewBox", "transform", "fill", "stroke",
