@@ -1,4 +1,6 @@
+import ./camera { Station }
 import ./maker
+import ./solving { is_enough }
 import ./svg_reading { attribute_names, between, open_tags, texts, x_at }
 
 test "the sheet has the photos in their shuffled places, lettered from A" (
@@ -65,6 +67,41 @@ test "the sheet gives its level's advice, and ends with its level and seed" (
   expect words[1].ends_with("In what order were they taken? {hint}")
   expect words[2].contains("They may pause, but they never go back.")
   expect words.last() == "Level: {level.name}. Seed: {seed}."
+}
+
+fn sentences(words: Str) -> List<Text> {
+  words.replace(". ", ".\n").replace("! ", "!\n").replace("? ", "?\n").lines().map(line => "{line}")
+}
+
+// Whether a sentence, taken as a reader would take it, is true of this puzzle.
+fn is_true_of(made: Puzzle, seed: u64, sentence: Str) -> Bool {
+  stations = List.filled_by(made.props.size, i => Station(i))
+  match sentence {
+    "One thing is in them all." =>
+      stations.count(station => made.photos.all(photo => photo.view.shows(station))) == 1
+    "One thing is enough to tell you." => stations.any(station => is_enough(made, [station]))
+    "No one thing will tell you." => not stations.any(station => is_enough(made, [station]))
+    "They may pause, but they never go back." =>
+      stations.all(station => made.photos.map(photo => photo.stages[station]).is_sorted())
+    "Count the things below." => is_enough(made, stations)
+    // No one puzzle can show this. See picture.tests, and the test of leaning in maker.tests.
+    "The guests and the cat prove nothing." => true
+    "Oops!" | "Somebody dropped the party photos." | "In what order were they taken?" => true
+    else => sentence == "Level: {made.level.name}." or sentence == "Seed: {seed}."
+  }
+}
+
+// A new sentence fails this until `is_true_of` says what it means.
+test "every sentence on a sheet is true of its puzzle" (seed: u64) {
+  made = maker.make(each(Level.all), seed)
+
+  // Other tests read these, which aren't sentences.
+  labels: List<Text> = ["Put the Snapshots in Order", "First", "Last"]
+    + made.props.map(prop => "{how_it_changes(prop)}")
+    + made.places.map(place => "{page.letter(place)}")
+  said = texts(draw(made, seed)).filter(words => not labels.has(words))
+  expect said.flat_map(words => sentences(words)).filter(one => not is_true_of(made, seed, one))
+    == []
 }
 
 test "an easy sheet with two things in every photo only says that one is enough" {
