@@ -12,9 +12,6 @@
   editor can uncover them. Then two objects order 96% of medium sheets, and one orders 5%. They could
   be left out of the file, though the seed at the foot would still give the key to anyone who has
   the program.
-- An easy sheet says "One thing is in them all." In 9% of them, such as seed 19, a second thing is in
-  them all too, and isn't enough by itself. The answer is still unique. The hint could be reworded,
-  or those puzzles refused, which would change what their seeds give.
 - The spec names no paper size, and the pages are A4. Chromium prints a sheet on two pages of US
   Letter unless it's scaled down. An option could choose the size.
 
@@ -30,9 +27,12 @@
 7. The same level and seed give the same puzzle, so a key that I print later fits my sheet.
 8. The legend and the answer boxes show time running the way that it does in the photos.
 9. Only the objects in the legend say anything about the time. The guests and the cat don't.
+10. What a sheet tells me about its puzzle is true of that puzzle.
 
 ## Other rules
 
+- An easy sheet's hint is "One thing is enough to tell you." A second thing may be in every photo too,
+  and not be enough. On the other levels the hint is "No one thing will tell you."
 - Every party has candles, a cake and a scarf. The other objects are drawn from balloons, lemonade, a
   painting and presents.
 - An object has one to six things to count. It may stay the same between two photos, or jump by

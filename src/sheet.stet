@@ -28,7 +28,7 @@ fn draw_shuffled(level: Level, props: [Prop], photos: [Photo], seed: u64) -> Tex
 }
 
 table advice(level: Level) -> Str {
-  :easy            => "One thing is in them all."
+  :easy            => "One thing is enough to tell you."
   :medium or :hard => "No one thing will tell you."
 }
 

@@ -63,7 +63,12 @@ test "the sheet gives its level's advice, and ends with its level and seed" (
   seed: u64,
 ) {
   words = texts(draw(maker.make(level, seed), seed))
-  hint = if level == :easy { "One thing is in them all." } else { "No one thing will tell you." }
+  hint = if level == :easy {
+    "One thing is enough to tell you."
+  } else {
+    "No one thing will tell you."
+  }
+
   expect words[1].ends_with("In what order were they taken? {hint}")
   expect words[2].contains("They may pause, but they never go back.")
   expect words.last() == "Level: {level.name}. Seed: {seed}."
@@ -77,8 +82,6 @@ fn sentences(words: Str) -> List<Text> {
 fn is_true_of(made: Puzzle, seed: u64, sentence: Str) -> Bool {
   stations = List.filled_by(made.props.size, i => Station(i))
   match sentence {
-    "One thing is in them all." =>
-      stations.count(station => made.photos.all(photo => photo.view.shows(station))) == 1
     "One thing is enough to tell you." => stations.any(station => is_enough(made, [station]))
     "No one thing will tell you." => not stations.any(station => is_enough(made, [station]))
     "They may pause, but they never go back." =>
