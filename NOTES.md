@@ -1,20 +1,5 @@
 # Notes
 
-## Open questions about the spec
-
-- The spec says that "no single object tells the whole story", but asks for that only "above the
-  easiest level". Here an easy puzzle always has one object that orders every picture. Each of its
-  pictures still hides some other object.
-- The spec doesn't say whether a half-hidden object counts toward "no single object is enough". A
-  reader might peek at it, or miscount it. So the question never comes up: the part of an object that
-  changes is either wholly in view or wholly out of it.
-- Will sheets be handed out as files? Hidden objects are drawn and then covered or cropped, so an
-  editor can uncover them. Then two objects order 96% of medium sheets, and one orders 5%. They could
-  be left out of the file, though the seed at the foot would still give the key to anyone who has
-  the program.
-- The spec names no paper size, and the pages are A4. Chromium prints a sheet on two pages of US
-  Letter unless it's scaled down. An option could choose the size.
-
 ## Rules that must always hold
 
 1. Exactly one order fits what I can see, and it's the one in the key.
@@ -23,14 +8,19 @@
    both. It never circles something that's covered or cropped.
 4. Above the easy level, I can't order all the pictures by one object.
 5. Every picture hides something, by its edge or by a guest, but never leaves me half of it to count.
-6. The sheet is shuffled: it's never laid out in the right order, or in the reverse of it.
+   The part of an object that changes is wholly in view or wholly hidden.
+6. On paper, read left to right and then down, the sheet's photos are never in the right order or its
+   reverse, and the key's always are in the right order.
 7. The same level and seed give the same puzzle, so a key that I print later fits my sheet.
 8. The legend and the answer boxes show time running the way that it does in the photos.
 9. Only the objects in the legend say anything about the time. The guests and the cat don't.
 10. What a sheet tells me about its puzzle is true of that puzzle.
+11. I can read each photo's letter, and see each circle in the key.
 
 ## Other rules
 
+- The sheet's letters read A, B, C and so on, across and down the paper.
+- On the easy level, one object orders every photo. Each photo still hides some other object.
 - An easy sheet's hint is "One thing is enough to tell you." A second thing may be in every photo too,
   and not be enough. On the other levels the hint is "No one thing will tell you."
 - Every party has candles, a cake and a scarf. The other objects are drawn from balloons, lemonade, a

@@ -9,7 +9,8 @@ and slices to put the photos back in order, and the key circles the evidence for
     tmp/main --level hard --seed 3 > sheet.svg                 # a particular sheet
     tmp/main --level hard --seed 3 --key key.svg > /dev/null   # its key, later
 
-Both files are A4 pages in SVG, with the level and the seed at the foot.
+Both files are A4 pages in SVG, with the level and the seed at the foot. They have to be scaled down
+to print on US Letter.
 
 | `--level` | Photos | Objects that change | Objects that the reader needs |
 |-|-|-|-|
