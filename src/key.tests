@@ -1,6 +1,6 @@
 import ./maker
 import ./puzzle { Level }
-import ./svg_reading { texts }
+import ./svg_reading { letters_on_paper, texts }
 
 test "the key has the photos in order, with a circle for each of their links" (
   level: Level,
@@ -41,6 +41,7 @@ test "the key gives the order, numbers its links from 1, and ends with its level
   svg = draw(made, seed)
   letters = made.places.map(place => "{"ABCDEFGH"[place..place + 1]}")
   expect texts(svg)[1] == letters.join(" → ")
+  expect letters_on_paper(svg) == letters.join("")
 
   // After each photo's letter come the numbers on its circles, and then the line below it.
   for index, print in svg.split_text("class='print'").list()[1..] {

@@ -1,5 +1,6 @@
 // These tests run the real main on a simulated machine.
 import server/scenarios { CommandResult, read_file, run_command, write_file }
+import ./svg_reading { letters_on_paper, texts }
 
 fn with_tool(scene: fn()) { scenarios.run(main, autostart: false, scene) }
 
@@ -42,6 +43,31 @@ test "a key that's made later is the one that came with the sheet" with scenario
     again = run_command("{options} --key later.svg")
     expect again.exit_code == 0 and read_file("sheet.svg") == again.stdout
     expect read_file("later.svg") is some(later) and read_file("key.svg") == later
+  })
+}
+
+// Laid out from the right, easy 110's sheet would show its answer, and from the bottom, easy 63's.
+table Known | level: Level | seed: u64 | answer: Str | hint: Str {
+  easy_19   | :easy        | 19        | "DACBE"     | "One thing is enough to tell you."
+  easy_110  | :easy        | 110       | "BADCE"     | "One thing is enough to tell you."
+  easy_63   | :easy        | 63        | "ECDAB"     | "One thing is enough to tell you."
+  medium_1  | :medium      | 1         | "CEBDAF"    | "No one thing will tell you."
+  hard_77   | :hard        | 77        | "GFACBEHD"  | "No one thing will tell you."
+}
+
+test "known puzzles have their hints, and keys that lie in their answers' order" with scenarios {
+  known = each(Known.all)
+  options = "--level {known.level.name} --seed {known.seed}"
+  with_tool(() => {
+    expect run_command("{options} --out sheet.svg --key key.svg") == CommandResult {}
+    sheet_svg = read_file("sheet.svg") else panic("the sheet wasn't saved")
+    expect texts(sheet_svg)[1].ends_with("? {known.hint}")
+    expect letters_on_paper(sheet_svg) == "ABCDEFGH"[..known.answer.size]
+
+    key_svg = read_file("key.svg") else panic("the key wasn't saved")
+    expect texts(key_svg)[1].replace(" → ", "") == known.answer
+    expect letters_on_paper(key_svg) == known.answer
+    expect key_svg.count("class='link ") == 2 * (known.answer.size - 1)
   })
 }
 

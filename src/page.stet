@@ -37,9 +37,20 @@ pub data Slot { x: Int, y: Int, scale: F64 }
 
 pub fn Slot.bottom(self) -> F64 { F64(@y) + @scale * F64(card_height) / 2.0 }
 
+// A page is read from left to right, and then down.
+spec fn is_read_before(first: Slot, second: Slot) -> Bool {
+  first.y < second.y or (first.y == second.y and first.x < second.x)
+}
+
 // Lays out prints between `top` and `bottom`, with at least `gap` between rows. An odd one out is
 // centered.
 pub fn slots(count: Size, top: Int, bottom: Int, gap: Int) -> List<Slot> {
+  require bottom - top >= count  // Each row has some height.
+  claim result.size == count
+  claim every later in 0..count, earlier in 0..later {
+    is_read_before(result[earlier], result[later])
+  }
+
   column_width = center - margin
   row_height = (bottom - top) / count.ceil_div(2)
   scale = min(F64(column_width - 14) / F64(card_width), F64(row_height - gap) / F64(card_height))

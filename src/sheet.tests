@@ -1,7 +1,7 @@
 import ./camera { Station }
 import ./maker
 import ./solving { is_enough }
-import ./svg_reading { attribute_names, between, open_tags, texts, x_at }
+import ./svg_reading { attribute_names, between, letters_on_paper, open_tags, texts, x_at }
 
 test "the sheet has the photos in their shuffled places, lettered from A" (
   level: Level,
@@ -15,6 +15,18 @@ test "the sheet has the photos in their shuffled places, lettered from A" (
     expect prints[place].contains(picture.draw(made.props, made.photos[index], place).text())
     expect prints[place].contains(">{"ABCDEFGH"[place..place + 1]}</text>")
   }
+}
+
+test "on paper, the sheet reads from A, which is never the answer or its reverse" (
+  level: Level,
+  seed: u64,
+) {
+  made = maker.make(level, seed)
+  on_paper = letters_on_paper(draw(made, seed))
+  expect on_paper == "ABCDEFGH"[..level.photo_count]
+
+  answer = made.places.map(place => "{page.letter(place)}")
+  expect on_paper != answer.join("") and on_paper != answer.reversed().join("")
 }
 
 test "the legend explains just the objects that are at this party" {

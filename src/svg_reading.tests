@@ -27,6 +27,18 @@ pub fn x_at(svg: Str, marker: Str) -> Int {
     else panic("x isn't a whole number")
 }
 
+// The letters of the prints, by where their middles lie: from left to right, and then down.
+pub fn letters_on_paper(svg: Str) -> Text {
+  prints = svg.split_text("class='print'").list()[1..]
+  prints.sorted_by(print => down_and_across(print)).map(print => texts(print)[0]).join("")
+}
+
+fn down_and_across(print: Str) -> (Int, Int) {
+  [x, y] = between(print, "translate(", ")").words().filter_map(word => word.to_int())
+    else panic("a print isn't moved by two whole numbers")
+  (y, x)
+}
+
 pub fn between(text: Str, start: Str, end: Str) -> Text {
   (_, some(rest)) = text.cut_text(start) else panic("the start is missing")
   rest.cut_text(end).0
