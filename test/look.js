@@ -21,6 +21,17 @@ const xOf = (element) => middleOf(element)[0];
 const isInView = (thing) => samplePoints(thing, 4).some((point) => isOnTop(thing, point));
 const isGlimpsed = (prop) => samplePoints(prop, 12).some((point) => isOnTop(prop, point));
 
+// An element's box, in millimeters from the top left corner of the paper.
+function areaOf(element) {
+  const paper = document.body.firstElementChild.getBoundingClientRect();
+  const box = element.getBoundingClientRect();
+  const mm = (pixels) => (pixels * 25.4) / 96;
+  return {
+    left: mm(box.left - paper.left), right: mm(box.right - paper.left),
+    top: mm(box.top - paper.top), bottom: mm(box.bottom - paper.top),
+  };
+}
+
 // Whether all of an element is inside the <svg> that clips it.
 function fitsIn(element, svg) {
   const area = svg.viewBox.baseVal;
@@ -104,7 +115,9 @@ function answerRow() {
 function lookAtPrint(print, isKey) {
   const picture = print.querySelector(".picture");
   const props = all(".prop", picture);
-  const seen = { letter: print.querySelector(".letter").textContent, source: picture.outerHTML };
+  const letter = print.querySelector(".letter");
+  const border = picture.nextElementSibling;  // The picture's own box takes in what's cropped.
+  const seen = { letter: letter.textContent, letterArea: areaOf(letter), area: areaOf(border), source: picture.outerHTML };
   if (isKey) {
     seen.rings = all(".link", print).map((link) => lookAtRing(link.lastChild, print, props));
     seen.counts = Object.fromEntries(props.map((prop) => [nameOf(prop), countables(prop).filter(isInView).length]));
@@ -120,6 +133,7 @@ function lookAtKey() {
     reasons: all(".reason").map((reason) => ({
       number: numberOn(reason.parentNode.querySelector(".badge")),
       words: reason.textContent,
+      area: areaOf(reason),
     })),
     prints: all(".print").map((print) => lookAtPrint(print, true)),
   };

@@ -2,6 +2,7 @@
 """Solves the built program's sheets from what a browser draws, and compares that with their keys."""
 import html
 import json
+import math
 import os
 import shutil
 import subprocess
@@ -10,7 +11,11 @@ from itertools import combinations
 from pathlib import Path
 from xml.etree import ElementTree
 
-PUZZLES = [(level, seed) for level in ["easy", "medium", "hard"] for seed in range(8)]
+ANSWERS = {
+    ("easy", 19): "DACBE", ("easy", 110): "BADCE", ("easy", 63): "ECDAB",
+    ("medium", 1): "CEBDAF", ("hard", 77): "GFACBEHD",
+}
+PUZZLES = sorted({(level, seed) for level in ["easy", "medium", "hard"] for seed in range(8)} | set(ANSWERS))
 
 # These two grow, and the rest dwindle. Each sheet's legend has to say the same.
 GROWING = {"scarf", "painting"}
@@ -62,6 +67,51 @@ def orders(counts, props):
             yield from (letter + order for order in orders(rest, props))
 
 
+def middle(area):
+    return (area["left"] + area["right"]) / 2, (area["top"] + area["bottom"]) / 2
+
+
+def distance(area, other):
+    """From the middle of one area to the nearest point of another."""
+    x, y = middle(area)
+    return math.hypot(max(other["left"] - x, 0, x - other["right"]), max(other["top"] - y, 0, y - other["bottom"]))
+
+
+def is_on_paper(area):
+    return 0 < area["left"] < area["right"] < 210 and 0 < area["top"] < area["bottom"] < 297
+
+
+def is_read_before(first, second):
+    is_level = abs(middle(first)[1] - middle(second)[1]) < 5
+    return first["right"] < second["left"] if is_level else first["bottom"] < second["top"]
+
+
+def in_reading_order(things):
+    """Sorts things by where they lie, left to right and then down, which has to be beyond doubt."""
+    ordered = sorted(things, key=lambda thing: sum(is_read_before(other["area"], thing["area"]) for other in things))
+    areas = [thing["area"] for thing in ordered]
+    assert all(map(is_on_paper, areas)), f"one of these runs off the paper: {areas}"
+    assert all(is_read_before(*pair) for pair in combinations(areas, 2)), f"these aren't in rows: {areas}"
+    return ordered
+
+
+def check_layout(sheet, key, answer):
+    """The photos have to lie in the right places, each with its own letter and caption."""
+    on_sheet, on_key = ("".join(photo["letter"] for photo in page["prints"]) for page in [sheet, key])
+    assert on_sheet not in [answer, answer[::-1]], "the sheet isn't shuffled"
+    assert on_sheet == "ABCDEFGH"[: len(answer)], f"the sheet reads {on_sheet}"
+    assert on_key == answer, f"the key's photos read {on_key}, and not {answer}"
+
+    for photos in [sheet["prints"], key["prints"]]:
+        for photo in photos:
+            nearest = min(photos, key=lambda other: distance(photo["letterArea"], other["area"]))
+            assert nearest is photo, f"the letter {photo['letter']} is beside photo {nearest['letter']}"
+
+    for reason, photo in zip(key["reasons"], key["prints"]):
+        is_below = middle(reason["area"])[1] > photo["area"]["bottom"]
+        assert is_below and distance(reason["area"], photo["area"]) < 10, f"{reason['words']!r} isn't under its photo"
+
+
 def check_instructions(sheet, props):
     """The legend and the answer boxes have to tell the reader which way time runs."""
     assert sorted(entry["name"] for entry in sheet["legend"]) == sorted(props), "the legend isn't this party's"
@@ -94,6 +144,12 @@ def circled(photo, link):
 def check(level, seed, sheet, key):
     assert sheet["foot"] == key["foot"] == f"Level: {level}. Seed: {seed}.", (sheet["foot"], key["foot"])
 
+    # From here on, nothing goes by the order of the file.
+    sheet["prints"], key["prints"], key["reasons"] = map(in_reading_order, [sheet["prints"], key["prints"], key["reasons"]])
+    answer = key["order"].replace(" → ", "")
+    assert answer == ANSWERS.get((level, seed), answer), f"the answer has changed to {answer}"
+    check_layout(sheet, key, answer)
+
     counts = {}
     for photo in sheet["prints"]:
         in_view = {name: prop for name, prop in photo["props"].items() if prop["isGlimpsed"]}
@@ -104,9 +160,7 @@ def check(level, seed, sheet, key):
     check_paint(sheet["paint"], counts)
     props = list(sheet["prints"][0]["props"])
     check_instructions(sheet, props)
-    answer = key["order"].replace(" → ", "")
     assert list(orders(counts, props)) == [answer], f"{answer} isn't the one order for {counts}"
-    assert "".join(counts) not in [answer, answer[::-1]], "the sheet isn't shuffled"
 
     def are_enough(count):
         return any(all(order == answer for order in orders(counts, some)) for some in combinations(props, count))
