@@ -18,6 +18,7 @@ const all = (selector, within = document) => [...within.querySelectorAll(selecto
 const countables = (prop) => all(".count", prop);
 const middleOf = (element) => samplePoints(element, 1)[0];
 const xOf = (element) => middleOf(element)[0];
+const millimeters = (pixels) => (pixels * 25.4) / 96;
 const isInView = (thing) => samplePoints(thing, 4).some((point) => isOnTop(thing, point));
 const isGlimpsed = (prop) => samplePoints(prop, 12).some((point) => isOnTop(prop, point));
 
@@ -25,10 +26,9 @@ const isGlimpsed = (prop) => samplePoints(prop, 12).some((point) => isOnTop(prop
 function areaOf(element) {
   const paper = document.body.firstElementChild.getBoundingClientRect();
   const box = element.getBoundingClientRect();
-  const mm = (pixels) => (pixels * 25.4) / 96;
   return {
-    left: mm(box.left - paper.left), right: mm(box.right - paper.left),
-    top: mm(box.top - paper.top), bottom: mm(box.bottom - paper.top),
+    left: millimeters(box.left - paper.left), right: millimeters(box.right - paper.left),
+    top: millimeters(box.top - paper.top), bottom: millimeters(box.bottom - paper.top),
   };
 }
 
@@ -154,10 +154,15 @@ function lookAtSheet() {
 const pages = all("template").map((template) => {
   document.body.replaceChildren(template.content);
   const lowest = all("text").reduce((a, b) => (middleOf(a)[1] > middleOf(b)[1] ? a : b));
-  return { foot: lowest.textContent, ...(document.querySelector(".order") ? lookAtKey() : lookAtSheet()) };
+  return {
+    foot: lowest.textContent,
+    lookAtMarks: startMarks(document.body.firstElementChild, all("text")),
+    ...(document.querySelector(".order") ? lookAtKey() : lookAtSheet()),
+  };
 });
 
 // The page isn't loaded until all of paint.js's pictures are.
 window.onload = () => {
-  document.body.textContent = JSON.stringify(pages.map((page) => ({ ...page, paint: page.comparePaint?.() })));
+  const seen = pages.map((page) => ({ ...page, ...page.lookAtMarks(), paint: page.comparePaint?.() }));
+  document.body.textContent = JSON.stringify(seen);
 };

@@ -1,19 +1,25 @@
 // Runs in the browser with look.js. What's on top at a point may still be see-through, or too faint
-// to see, so this paints a sheet with some things left out, and compares the pixels.
+// to see, so this paints a page with some things left out, and compares the pixels.
 
-// Starts to load a picture of the page without these elements.
-function imageWithout(page, elements) {
-  for (const element of elements) element.setAttribute("display", "none");
+// Starts to load a picture of the page.
+function imageOf(page) {
   const image = new Image();
   image.src = "data:image/svg+xml," + encodeURIComponent(new XMLSerializer().serializeToString(page));
+  return image;
+}
+
+function imageWithout(page, elements) {
+  for (const element of elements) element.setAttribute("display", "none");
+  const image = imageOf(page);
   for (const element of elements) element.removeAttribute("display");
   return image;
 }
 
-function pixelsOf(image) {
-  const canvas = new OffscreenCanvas(image.width, image.height).getContext("2d", { willReadFrequently: true });
-  canvas.drawImage(image, 0, 0);
-  return canvas.getImageData(0, 0, image.width, image.height);
+function pixelsOf(image, zoom = 1) {
+  const [width, height] = [image.width * zoom, image.height * zoom];
+  const canvas = new OffscreenCanvas(width, height).getContext("2d", { willReadFrequently: true });
+  canvas.drawImage(image, 0, 0, width, height);
+  return canvas.getImageData(0, 0, width, height);
 }
 
 // The pixels of an area that differ by more than `tolerance`, out of 255, in some color.
@@ -51,7 +57,7 @@ function startPainting(page, hiddenProps, shownThings) {
   const images = [[], hiddenProps, shownThings].map((elements) => imageWithout(page, elements));
 
   return () => {
-    const [whole, withoutHidden, withoutShown] = images.map(pixelsOf);
+    const [whole, withoutHidden, withoutShown] = images.map((image) => pixelsOf(image));
     const traces = changedPixels(whole, withoutHidden, new DOMRect(0, 0, whole.width, whole.height), 0);
     return {
       fromHidden: traces.filter((pixel) => !edges.some((isOnEdge) => isOnEdge(pixel))).length,

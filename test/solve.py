@@ -41,7 +41,7 @@ def make_pages(level, seed):
 
 def look_at(pages):
     templates = "".join(f"<template>{page}</template>" for page in pages)
-    script = "".join(Path(__file__).with_name(name).read_text() for name in ["paint.js", "look.js"])
+    script = "".join(Path(__file__).with_name(name).read_text() for name in ["paint.js", "marks.js", "look.js"])
     page = Path("pages.html").resolve()
     page.write_text(f"<meta charset=utf-8><body>{templates}<script>{script}</script>", encoding="utf-8")
     options = ["--headless", "--no-sandbox", "--window-size=900,1400", "--user-data-dir=profile"]
@@ -79,6 +79,10 @@ def distance(area, other):
 
 def is_on_paper(area):
     return 0 < area["left"] < area["right"] < 210 and 0 < area["top"] < area["bottom"] < 297
+
+
+def overlap(a, b):
+    return a["left"] < b["right"] and b["left"] < a["right"] and a["top"] < b["bottom"] and b["top"] < a["bottom"]
 
 
 def is_read_before(first, second):
@@ -134,6 +138,19 @@ def check_paint(paint, counts):
     assert min(shares) > 0.25, f"a thing to count stands out in only {min(shares):.0%} of its area"
 
 
+def check_texts(texts):
+    """Every character has to be readable, whether it's a photo's letter, a number or part of a word."""
+    for text in texts:
+        words = text["words"]
+        assert is_on_paper(text["area"]), f"{words!r} isn't all on the paper"
+        assert text["isUpright"], f"{words!r} is turned or backward"
+        assert text["size"] >= 2.5, f"{words!r} is in type of only {text['size']:.1f} mm"
+        assert text["shareClear"] > 0.9, f"a character of {words!r} is only {text['shareClear']:.0%} clear"
+
+    for first, second in combinations(texts, 2):
+        assert not overlap(first["area"], second["area"]), f"{first['words']!r} runs into {second['words']!r}"
+
+
 def circled(photo, link):
     """Returns the object in the ring that carries this link's number."""
     found = [ring["props"] for ring in photo["rings"] if ring["numbers"] == [str(link)]]
@@ -143,6 +160,12 @@ def circled(photo, link):
 
 def check(level, seed, sheet, key):
     assert sheet["foot"] == key["foot"] == f"Level: {level}. Seed: {seed}.", (sheet["foot"], key["foot"])
+
+    for page in [sheet, key]:
+        check_texts(page["texts"])
+
+    hint = "One thing is enough to tell you." if level == "easy" else "No one thing will tell you."
+    assert any(text["words"].endswith(f"? {hint}") for text in sheet["texts"]), "the hint is missing"
 
     # From here on, nothing goes by the order of the file.
     sheet["prints"], key["prints"], key["reasons"] = map(in_reading_order, [sheet["prints"], key["prints"], key["reasons"]])
