@@ -12,6 +12,8 @@ function samplePoints(element, steps) {
   return points;
 }
 
+const pointsAlong = (line, steps) =>
+  Array.from({ length: steps }, (_, i) => line.getPointAtLength((line.getTotalLength() * i) / steps));
 const isOnTop = (element, point) => element.contains(document.elementFromPoint(...point));
 const nameOf = (prop) => prop.classList[1];
 const all = (selector, within = document) => [...within.querySelectorAll(selector)];
@@ -85,7 +87,7 @@ function lookAtRing(ring, print, props) {
 function pointsRight(arrow) {
   const [x, y] = middleOf(arrow);
   const reach = arrow.getBoundingClientRect().height / 4;
-  const head = Array.from({ length: 40 }, (_, i) => arrow.getPointAtLength((arrow.getTotalLength() * i) / 40))
+  const head = pointsAlong(arrow, 40)
     .map((point) => point.matrixTransform(arrow.getScreenCTM()))
     .filter((point) => Math.abs(point.y - y) > reach);
   return head.reduce((sum, point) => sum + point.x - x, 0) > 0;
@@ -156,7 +158,7 @@ const pages = all("template").map((template) => {
   const lowest = all("text").reduce((a, b) => (middleOf(a)[1] > middleOf(b)[1] ? a : b));
   return {
     foot: lowest.textContent,
-    lookAtMarks: startMarks(document.body.firstElementChild, all("text")),
+    lookAtMarks: startMarks(document.body.firstElementChild, all("text"), all(".link > :last-child, .box, .arrow")),
     ...(document.querySelector(".order") ? lookAtKey() : lookAtSheet()),
   };
 });

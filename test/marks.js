@@ -1,5 +1,5 @@
-// Runs in the browser with paint.js. It paints a page with and without its text, to see whether each
-// character stands out from what's behind it.
+// Runs in the browser with paint.js. It paints a page with and without its marks, which are its text
+// and the lines that a reader needs, to see whether each stands out from what's behind it.
 
 // At this size, even the thinnest stroke of a character fills some pixels.
 const ZOOM = 3;
@@ -89,13 +89,35 @@ function measureText(text, page) {
   };
 }
 
+// A line is clear where it's painted in its own color, and that differs from what would be there.
+function measureLine(line, page) {
+  const { a, b, c, d } = line.getScreenCTM();
+  const style = getComputedStyle(line);
+  const color = style.stroke.match(/\d+/g)?.slice(0, 3).map(Number);
+  const toPixel = pixelFinder(line, page);
+  const pixels = pointsAlong(line, 100).map((point) => toPixel(point.x, point.y));
+  const measured = {
+    kind: line.closest("[class]").classList[0],
+    width: millimeters(parseFloat(style.strokeWidth) * Math.min(Math.hypot(a, b), Math.hypot(c, d))),
+  };
+
+  return ({ whole, bare }) => {
+    const isClear = (pixel) => isAlike(colorAt(whole, pixel), color) && standsOut(color, colorAt(bare, pixel));
+    return { ...measured, shareClear: color ? shareOf(pixels, isClear) : 0 };
+  };
+}
+
 // Returns a function that looks at the marks, which can be called once their pictures have loaded.
-function startMarks(page, texts) {
+function startMarks(page, texts, lines) {
   const textLooks = texts.map((text) => measureText(text, page));
-  const images = [imageOf(page), imageWithout(page, texts), stencilOf(page)];
+  const lineLooks = lines.map((line) => measureLine(line, page));
+  const images = [imageOf(page), imageWithout(page, [...texts, ...lines]), stencilOf(page)];
 
   return () => {
     const [whole, bare, stencil] = images.map((image) => pixelsOf(image, ZOOM));
-    return { texts: textLooks.map((look) => look({ whole, bare, stencil })) };
+    return {
+      texts: textLooks.map((look) => look({ whole, bare, stencil })),
+      lines: lineLooks.map((look) => look({ whole, bare })),
+    };
   };
 }

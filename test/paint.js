@@ -18,7 +18,8 @@ function imageWithout(page, elements) {
 function pixelsOf(image, zoom = 1) {
   const [width, height] = [image.width * zoom, image.height * zoom];
   const canvas = new OffscreenCanvas(width, height).getContext("2d", { willReadFrequently: true });
-  canvas.drawImage(image, 0, 0, width, height);
+  canvas.scale(zoom, zoom);
+  canvas.drawImage(image, 0, 0);  // Giving a size would stretch the page to a whole number of pixels.
   return canvas.getImageData(0, 0, width, height);
 }
 

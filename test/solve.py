@@ -7,6 +7,7 @@ import os
 import shutil
 import subprocess
 import sys
+from collections import Counter
 from itertools import combinations
 from pathlib import Path
 from xml.etree import ElementTree
@@ -151,6 +152,16 @@ def check_texts(texts):
         assert not overlap(first["area"], second["area"]), f"{first['words']!r} runs into {second['words']!r}"
 
 
+def check_lines(lines, **expected):
+    """Each of the key's circles, and each of the sheet's boxes and arrows, has to be plain to see."""
+    assert Counter(line["kind"] for line in lines) == expected, f"there should be {expected}"
+    for line in lines:
+        # A circle lies on a busy picture, so it has to be thicker, and numbers cover some of it.
+        least_width, least_share = (0.5, 0.7) if line["kind"] == "link" else (0.25, 0.9)
+        assert line["width"] >= least_width, f"a line of class {line['kind']} is only {line['width']:.2f} mm wide"
+        assert line["shareClear"] > least_share, f"a line of class {line['kind']} is only {line['shareClear']:.0%} clear"
+
+
 def circled(photo, link):
     """Returns the object in the ring that carries this link's number."""
     found = [ring["props"] for ring in photo["rings"] if ring["numbers"] == [str(link)]]
@@ -183,6 +194,8 @@ def check(level, seed, sheet, key):
     check_paint(sheet["paint"], counts)
     props = list(sheet["prints"][0]["props"])
     check_instructions(sheet, props)
+    check_lines(sheet["lines"], box=len(answer), arrow=len(props) + len(answer) - 1)
+    check_lines(key["lines"], link=2 * (len(answer) - 1))
     assert list(orders(counts, props)) == [answer], f"{answer} isn't the one order for {counts}"
 
     def are_enough(count):
