@@ -142,10 +142,7 @@ function lookAtKey() {
 }
 
 function lookAtSheet() {
-  const shown = all(".prop").filter(isGlimpsed);
-  const hidden = all(".prop").filter((prop) => !shown.includes(prop));
   return {
-    comparePaint: startPainting(document.body.firstElementChild, hidden, shown.flatMap(countables)),
     legend: all(".legend").map(lookAtLegendEntry),
     arrowsPointRight: all(".arrow").map(pointsRight),
     answerRow: answerRow(),
@@ -156,15 +153,19 @@ function lookAtSheet() {
 const pages = all("template").map((template) => {
   document.body.replaceChildren(template.content);
   const lowest = all("text").reduce((a, b) => (middleOf(a)[1] > middleOf(b)[1] ? a : b));
+  const page = document.body.firstElementChild;
+  const shown = all(".prop").filter(isGlimpsed);
+  const hidden = all(".prop").filter((prop) => !shown.includes(prop));
   return {
     foot: lowest.textContent,
-    lookAtMarks: startMarks(document.body.firstElementChild, all("text"), all(".link > :last-child, .box, .arrow")),
+    comparePaint: startPainting(page, hidden, [...shown, ...all(".legend")].flatMap(countables)),
+    lookAtMarks: startMarks(page, all("text"), all(".link > :last-child, .box, .arrow")),
     ...(document.querySelector(".order") ? lookAtKey() : lookAtSheet()),
   };
 });
 
 // The page isn't loaded until all of paint.js's pictures are.
 window.onload = () => {
-  const seen = pages.map((page) => ({ ...page, ...page.lookAtMarks(), paint: page.comparePaint?.() }));
+  const seen = pages.map((page) => ({ ...page, ...page.lookAtMarks(), paint: page.comparePaint() }));
   document.body.textContent = JSON.stringify(seen);
 };

@@ -131,11 +131,11 @@ def check_instructions(sheet, props):
     assert sheet["arrowsPointRight"] == [True] * (len(props) + photo_count - 1), "an arrow points back"
 
 
-def check_paint(paint, counts):
+def check_paint(paint, thing_count):
     """A hidden object has to leave no trace, and each thing that's counted has to be plain to see."""
     assert paint["fromHidden"] == 0, f"hidden objects show in {paint['fromHidden']} pixels"
     shares = paint["sharesPainted"]
-    assert len(shares) == sum(sum(seen.values()) for seen in counts.values())
+    assert len(shares) == thing_count
     assert min(shares) > 0.25, f"a thing to count stands out in only {min(shares):.0%} of its area"
 
 
@@ -191,7 +191,9 @@ def check(level, seed, sheet, key):
         assert len(in_view) < len(photo["props"]), f"{photo['letter']} hides nothing"
         counts[photo["letter"]] = {name: prop["count"] for name, prop in in_view.items()}
 
-    check_paint(sheet["paint"], counts)
+    in_photos = sum(sum(seen.values()) for seen in counts.values())
+    check_paint(sheet["paint"], in_photos + sum(sum(entry["counts"]) for entry in sheet["legend"]))
+    check_paint(key["paint"], in_photos)
     props = list(sheet["prints"][0]["props"])
     check_instructions(sheet, props)
     check_lines(sheet["lines"], box=len(answer), arrow=len(props) + len(answer) - 1)
