@@ -8,6 +8,7 @@ import shutil
 import subprocess
 import sys
 from collections import Counter
+from concurrent.futures import ThreadPoolExecutor
 from itertools import combinations
 from pathlib import Path
 from xml.etree import ElementTree
@@ -40,12 +41,12 @@ def make_pages(level, seed):
     return pages
 
 
-def look_at(pages):
+def look_at(name, pages):
     templates = "".join(f"<template>{page}</template>" for page in pages)
     script = "".join(Path(__file__).with_name(name).read_text() for name in ["paint.js", "marks.js", "look.js"])
-    page = Path("pages.html").resolve()
+    page = Path(f"{name}.html").resolve()
     page.write_text(f"<meta charset=utf-8><body>{templates}<script>{script}</script>", encoding="utf-8")
-    options = ["--headless", "--no-sandbox", "--window-size=900,1400", "--user-data-dir=profile"]
+    options = ["--headless", "--no-sandbox", "--window-size=900,1400", f"--user-data-dir={name}"]
     dom = subprocess.run(
         ["chromium", *options, "--dump-dom", page.as_uri()], check=True, capture_output=True, timeout=300
     ).stdout.decode()
@@ -231,7 +232,12 @@ def main():
         Path(os.environ["SKIP_FILE"]).write_text("chromium isn't installed")
         return
 
-    seen = look_at([page for level, seed in PUZZLES for page in make_pages(level, seed)])
+    # Painting is slow, so each level has a browser of its own.
+    pages = {}
+    for level, seed in PUZZLES:
+        pages.setdefault(level, []).extend(make_pages(level, seed))
+    with ThreadPoolExecutor() as pool:
+        seen = sum(pool.map(look_at, pages, pages.values()), [])
     assert len(seen) == 2 * len(PUZZLES)
     counted = set()
     for (level, seed), sheet, key in zip(PUZZLES, seen[::2], seen[1::2]):
