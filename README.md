@@ -47,17 +47,24 @@ every point of a hidden one is. And a run makes one puzzle, from the level and s
 for, and draws both pages from that puzzle and seed. The compiler sees to it that making and drawing
 a puzzle use no clock, file or other source of chance.
 
+The spots that are worked out for the photos are proved to run from left to right, and then down.
+Putting each photo in its spot is only tested.
+
 **The proofs stop at a plan** of the scene, in which objects and guests are rectangles and a count is
 a number. An object's rectangle holds just the part that changes, so its table, chair or easel may be
 partly hidden. No proof is about the SVG. The rest is **only tested**:
 
-- That the pages match the plan. `stet test` reads their source for the number of things drawn, the
-  legend's words and pictures, the answer boxes, the key's numbers and captions, the seed at the
-  foot, and any attribute that could make a guest see-through.
-- That they look that way too. test/solve.py has Chromium draw 24 puzzles, reads each legend, counts
-  what can really be seen, searches all the orders, and compares the result with the key's letters,
-  numbered circles and captions. It also compares pixels, to see that hidden objects leave no trace
-  inside a picture and that each counted thing stands out. It's skipped if there's no Chromium.
+- That the pages match the plan. `stet test` reads their source for where each photo lies, the number
+  of things drawn, the legend's words and pictures, the answer boxes, the key's numbers and captions,
+  the seed at the foot, and any attribute that could make a guest see-through.
+- That the sheet's sentences are true. A test reads them off the sheet, and tries the hint and the
+  rules for counting on its puzzle.
+- That the pages look right too. test/solve.py has Chromium draw 28 puzzles, reads each legend, takes
+  the photos by where they lie on the paper, counts what can really be seen, searches all the orders,
+  and compares the result with the key's letters, numbered circles and captions. It also compares
+  pixels, to see that hidden objects leave no trace inside a picture, and that each counted thing,
+  character, circle, answer box and arrow stands out. It's skipped if there's no Chromium, and then
+  nothing checks that those can be seen.
 - That only the objects tell the time. The code that lays out the sheet isn't given the answer, and
   tests show that the room, the guests and the cat are drawn alike at any stage. Over 300 medium
   puzzles, no guest, pose, width of frame or place on the sheet leans toward the start or the end.
