@@ -108,6 +108,7 @@ fn is_true_of(made: Puzzle, seed: u64, sentence: Str) -> Bool {
 
 // A new sentence fails this until `is_true_of` says what it means.
 test "every sentence on a sheet is true of its puzzle" (seed: u64) {
+  set_time_limit(120s)  // It searches the orders of each puzzle several times.
   made = maker.make(each(Level.all), seed)
 
   // Other tests read these, which aren't sentences.
