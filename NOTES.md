@@ -16,6 +16,14 @@
 9. Only the objects in the legend say anything about the time. The guests and the cat don't.
 10. What a sheet tells me about its puzzle is true of that puzzle.
 11. I can read each photo's letter, and see each circle in the key.
+12. No two puzzles in a set have the same answer, and none is solved by moving one photo.
+13. A sheet, its key and its row in the list have the same number and are of the same puzzle, which
+    its level and seed give me again alone.
+14. All that holds of a single sheet and key holds of every one in a set, on either paper. Paper never
+    changes a puzzle.
+15. The file of a set's sheets holds no answer or key.
+16. Printed from a browser with its default settings, each page of a set, and any Letter page, takes
+    exactly one side of paper, with nothing cut off and no blank side.
 
 ## Other rules
 
@@ -29,6 +37,18 @@
   several.
 - Each object in the legend can be seen to change between some two photos.
 - Where several objects link two photos, the key circles just one of them.
-- A seed is a whole number from 0 to 2^64 - 1. One that's picked at random is below a million.
+- A seed is a whole number from 0 to 2^64 - 1. One that's picked at random is below a million,
+  though a set that starts there may count on past it.
+- A set tries seeds upward, and 0 follows the largest. Each puzzle takes the first seed after the
+  previous puzzle's that isn't passed over at its own level. A single puzzle passes over none.
+- A mixed set is a third easy, then a third medium, then a third hard. One left over goes to easy, and
+  a second to medium.
+- Nothing on a sheet or key moves when it's in a set. "Puzzle 3" goes in the top right corner. The
+  name line, which is at least 50 mm long on either paper, goes at the bottom left, where there's room.
+- The marking list has forty rows to a page, and each of its pages is headed "Answers".
+- A Letter page has the A4 drawing at 93% of its size: centered, unstretched, and at least 6 mm from
+  every edge.
+- `--list` is refused with any `--paper`, even `a4`. A refused command line writes nothing.
 - Existing files are replaced. If `--key` names the file or pipe that the sheet goes to, whether by
-  `--out` or by standard output, the sheet is saved, the key isn't, and the exit code is 2.
+  `--out` or by standard output, the sheet is saved, the key isn't, and the exit code is 2. A set's
+  two files are treated in the same way.
