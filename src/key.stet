@@ -2,7 +2,7 @@
 // Link n, counted from 1, joins the photos at indexes n - 1 and n.
 import markup
 import ./camera
-import ./page
+import ./page { Paper }
 import ./picture
 import ./prop_art
 import ./puzzle { Prop, Puzzle }
@@ -11,7 +11,7 @@ const link_colors: List<Text> = [
   "#d0142c", "#1160c4", "#0d7d3b", "#8a2bb8", "#c25400", "#00747f", "#c2187a",
 ]
 
-pub fn draw(made: Puzzle, seed: u64) -> Text uses nothing {
+pub fn draw(made: Puzzle, seed: u64, paper: Paper = :a4) -> Text uses nothing {
   count = made.photos.size
   var parts = List<Html>()
   for index, slot in page.slots(count, 114, 1140, 34) {
@@ -21,7 +21,7 @@ pub fn draw(made: Puzzle, seed: u64) -> Text uses nothing {
   }
 
   order = made.places.map(place => "{page.letter(place)}").join(" → ")
-  page.document("The Snapshots in Order", made.level, seed, """
+  page.document("The Snapshots in Order", made.level, seed, paper, """
     <text class='order' x='{page.center}' y='92' font-size='24' font-weight='bold'>{order}</text>
     <text x='{page.center}' y='114'>Each pair of circles with the same number shows why one photo comes before the next.</text>
     {parts}

@@ -3,6 +3,7 @@ import cli
 import io
 import ./key
 import ./maker
+import ./page { Paper }
 import ./puzzle { Level }
 import ./sheet
 
@@ -12,10 +13,15 @@ data Options {
   seed: u64?,              // which puzzle to make (default: one at random)
   out: cli.File?,          // save the sheet here instead of printing it
   key: cli.File?,          // save the answer key here
+  paper: Paper = :a4,      // the size of the pages
 }
 
 Options is cli.Cli {
-  level as "-l --level", seed as "-s --seed", out as "-o --out", key as "-k --key"
+  level as "-l --level",
+  seed as "-s --seed",
+  out as "-o --out",
+  key as "-k --key",
+  paper as "--paper"
 }
 
 type KeyOverSheet {}
@@ -44,11 +50,11 @@ fn run(options: Options) {
   // This is asked on both sides of the save. Before it, the sheet's file may be missing. After it,
   // standard output may still lead to the file that was replaced.
   was_key_over_sheet = is_key_over_sheet(options)
-  io.save_or_print(options.out?.path(), add => add(sheet.draw(made, seed)))
+  io.save_or_print(options.out?.path(), add => add(sheet.draw(made, seed, options.paper)))
   if was_key_over_sheet or is_key_over_sheet(options) { fail KeyOverSheet {} }
 
   key_file = options.key else return
-  io.save_or_print(key_file.path(), add => add(key.draw(made, seed)))
+  io.save_or_print(key_file.path(), add => add(key.draw(made, seed, options.paper)))
 }
 
 fn main() -> u8 {

@@ -1,10 +1,13 @@
 // These tests run the real main on a simulated machine.
+import crc
 import server/scenarios { CommandResult, read_file, run_command, write_file }
 import ./svg_reading { letters_on_paper, texts }
 
 fn with_tool(scene: fn()) { scenarios.run(main, autostart: false, scene) }
 
 fn sheet_of(level: Level, seed: u64) -> Text { sheet.draw(maker.make(level, seed), seed) }
+
+fn saved(name: Str) -> Text { read_file(name) else panic("the file wasn't saved") }
 
 fn seed_on(svg: Str) -> u64 {
   (_, some(rest)) = svg.cut_text("Seed: ") else panic("no seed is shown")
@@ -118,5 +121,61 @@ test "a file that can't be saved exits with 1" with scenarios {
       exit_code: 1,
       stderr: "snapshots: \"nowhere/key.svg\": no such file or folder\n",
     }
+  })
+}
+
+// These checksums were taken before there was a choice of paper.
+test "A4 is the default, and its pages stay byte for byte as they are" with scenarios {
+  paper = each("", "--paper a4")
+  with_tool(() => {
+    var checksums = List<u32>()
+    for level in Level.all {
+      var pages = ""
+      for seed in ["0", "4", "77", "18446744073709551615"] {
+        pages.add(run_command("-l {level.name} -s {seed} -k key.svg {paper}").stdout)
+        pages.add(saved("key.svg"))
+      }
+
+      checksums.push(crc.crc32(0, pages))
+    }
+
+    expect checksums == [4241351416, 3213171696, 3156665615]
+  })
+}
+
+test "a single puzzle can be on Letter paper" with scenarios {
+  with_tool(() => {
+    expect run_command("--level hard --seed 77 --paper letter --out sheet.svg --key key.svg")
+      == CommandResult {}
+    for svg in [saved("sheet.svg"), saved("key.svg")] {
+      expect svg.starts_with("<svg xmlns='http://www.w3.org/2000/svg' width='8.5in' height='11in' ")
+      expect not svg.contains("Puzzle") and not svg.contains("Name")
+    }
+
+    expect texts(saved("key.svg"))[1] == "G → F → A → C → B → E → H → D"
+  })
+}
+
+// All of a page from its heading on.
+fn drawing(svg: Str) -> Text {
+  svg.cut_text("<text ").1 else panic("the page has no heading")
+}
+
+test "paper changes nothing that's drawn" (level: Level, seed: u64) {
+  made = maker.make(level, seed)
+  expect drawing(sheet.draw(made, seed, :letter)) == drawing(sheet.draw(made, seed, :a4))
+  expect drawing(key.draw(made, seed, :letter)) == drawing(key.draw(made, seed, :a4))
+}
+
+table Refused | arguments: Str                | reason: Str {
+  legal       | "--paper legal -o out -k key" | "--paper has to be one of a4, letter"
+}
+
+test "a wrong choice exits with 2, says why and writes nothing" with scenarios {
+  refused = each(Refused.all)
+  with_tool(() => {
+    expect run_command(refused.arguments)
+      == CommandResult { exit_code: 2, stderr: "snapshots: {refused.reason} (see --help)\n" }
+    expect read_file("out") is none and read_file("key") is none
   })
 }

@@ -1,28 +1,55 @@
-// What the sheet and the key share: an A4 page, with photos laid out on it in two columns.
+// What the sheet and the key share: a page, with photos laid out on it in two columns.
 import markup
 import ./evidence { Photo }
 import ./people_art
 import ./picture
 import ./puzzle { Level, Prop }
 
-// A unit is a quarter of a millimeter.
+pub type Paper = a4 | letter
+
+// On A4, a unit is a quarter of a millimeter.
 pub const width = 840
 pub const height = 1188
 pub const center = width / 2
 pub const margin = 32
 
-pub fn document(title: Str, level: Level, seed: u64, body: Html) -> Text {
-  svg: Html = """
-    <svg xmlns='http://www.w3.org/2000/svg' width='210mm' height='297mm' viewBox='0 0 {width} {height}'
-     font-family='Georgia, Liberation Serif, serif' font-size='15' text-anchor='middle' fill='{people_art.ink}'>
-    <title>{title}</title>
-    <rect width='{width}' height='{height}' fill='#fff'/>
+// What's drawn lies between 30 and 1170 units down, so this many put it in the middle of a Letter
+// page, and leave 7 mm above and below it.
+const letter_height = 1200
+
+pub fn document(title: Str, level: Level, seed: u64, paper: Paper, body: Html) -> Text {
+  content: Html = """
     <text x='{center}' y='60' font-size='32' font-weight='bold'>{title}</text>
     {body}
     <text x='{center}' y='{height - 24}' font-size='12' font-style='italic'>Level: {level.name}. Seed: {seed}.</text>
+    """
+  on_paper(title, content, paper).xml() + "\n"
+}
+
+fn on_paper(title: Str, content: Html, paper: Paper) -> Html {
+  (across, down, units_down) = match paper {
+    :a4 => ("210mm", "297mm", height)
+    :letter => ("8.5in", "11in", letter_height)
+  }
+
+  // Letter is wider than the view box, which SVG centers without stretching it. A browser would add
+  // margins of its own, and so need a second side, if it weren't told not to.
+  blank: Html = match paper {
+    :a4 => "<rect width='{width}' height='{height}' fill='#fff'/>"
+    :letter => """
+      <style>@page \{ size: letter; margin: 0 }</style>
+      <rect x='-44' width='{width + 88}' height='{letter_height}' fill='#fff'/>
+      """
+  }
+
+  """
+    <svg xmlns='http://www.w3.org/2000/svg' width='{across}' height='{down}' viewBox='0 0 {width} {units_down}'
+     font-family='Georgia, Liberation Serif, serif' font-size='15' text-anchor='middle' fill='{people_art.ink}'>
+    <title>{title}</title>
+    {blank}
+    {content}
     </svg>
     """
-  svg.xml() + "\n"
 }
 
 // The letter of the photo that has this place on the sheet.

@@ -1,7 +1,7 @@
 // The page that the reader gets.
 import markup
 import ./evidence { Photo }
-import ./page
+import ./page { Paper }
 import ./picture
 import ./prop_art
 import ./puzzle { Level, Prop, Puzzle }
@@ -9,18 +9,18 @@ import ./puzzle { Level, Prop, Puzzle }
 // How far each print is turned, by its place on the sheet.
 const tilts = [-1.4, 1.0, 0.9, -1.2, -0.7, 1.4, 1.2, -0.8]
 
-pub fn draw(made: Puzzle, seed: u64) -> Text uses nothing {
-  draw_shuffled(made.level, made.props, made.shuffled(), seed)
+pub fn draw(made: Puzzle, seed: u64, paper: Paper = :a4) -> Text uses nothing {
+  draw_shuffled(made.level, made.props, made.shuffled(), seed, paper)
 }
 
 // This isn't told the answer, so it can't give that away by a tilt, the cat or the file's order.
-fn draw_shuffled(level: Level, props: [Prop], photos: [Photo], seed: u64) -> Text {
+fn draw_shuffled(level: Level, props: [Prop], photos: [Photo], seed: u64, paper: Paper) -> Text {
   var prints = List<Html>()
   for place, slot in page.slots(photos.size, 214, 1088, 14) {
     prints.push(page.print(props, photos[place], place, slot, tilts[place], ""))
   }
 
-  page.document("Put the Snapshots in Order", level, seed, """
+  page.document("Put the Snapshots in Order", level, seed, paper, """
     <text x='{page.center}' y='86'>Oops! Somebody dropped the party photos. In what order were they taken? {advice(level)}</text>
     <text x='{page.center}' y='106'>Count the things below. They may pause, but they never go back. The guests and the cat prove nothing.</text>
     {legend(props)}{prints}{answer_boxes(photos.size)}

@@ -135,7 +135,12 @@ const harmless_attributes: List<Text> = [
 
 test "nothing on the sheet lets an object show through a guest" {
   made = maker.make(each(Level.all), 1)
-  svg = draw(made, 1)
+  paper = each(Paper.all)
+  whole = draw(made, 1, paper)
+
+  // This one style is about the paper, and can't reach any element.
+  page_style = "<style>@page \{ size: letter; margin: 0 }</style>"
+  svg = if paper == :letter { whole.replace(page_style, "") } else { whole }
   guests = made.photos.flat_map(photo => photo.view.guests)
   expect not guests.is_empty() and not svg.contains("<style")
   for guest in guests {

@@ -157,6 +157,8 @@ const pages = all("template").map((template) => {
   const shown = all(".prop").filter(isGlimpsed);
   const hidden = all(".prop").filter((prop) => !shown.includes(prop));
   return {
+    paper: areaOf(page),
+    stretch: page.getScreenCTM().a / page.getScreenCTM().d,
     foot: lowest.textContent,
     comparePaint: startPainting(page, hidden, [...shown, ...all(".legend")].flatMap(countables)),
     lookAtMarks: startMarks(page, all("text"), all(".link > :last-child, .box, .arrow")),

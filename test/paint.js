@@ -48,6 +48,18 @@ function edgeOf(picture, origin) {
   return ([x, y]) => new Set([isInside(x, y), isInside(x + 1, y), isInside(x, y + 1), isInside(x + 1, y + 1)]).size > 1;
 }
 
+// The smallest box that holds all that isn't white, in millimeters.
+function inkedArea(pixels) {
+  const white = { data: new Uint8Array(pixels.data.length).fill(255) };
+  const box = { left: Infinity, right: 0, top: Infinity, bottom: 0 };
+  // The last row and column of an A4 page are only partly on the paper.
+  for (const [x, y] of changedPixels(pixels, white, new DOMRect(0, 0, pixels.width - 1, pixels.height - 1), 0)) {
+    [box.left, box.right] = [Math.min(box.left, x), Math.max(box.right, x + 1)];
+    [box.top, box.bottom] = [Math.min(box.top, y), Math.max(box.bottom, y + 1)];
+  }
+  return Object.fromEntries(Object.entries(box).map(([side, at]) => [side, millimeters(at)]));
+}
+
 // Returns a function that compares the pictures, which can be called once they have loaded.
 function startPainting(page, hiddenProps, shownThings) {
   const origin = page.getBoundingClientRect();
@@ -61,6 +73,7 @@ function startPainting(page, hiddenProps, shownThings) {
     const [whole, withoutHidden, withoutShown] = images.map((image) => pixelsOf(image));
     const traces = changedPixels(whole, withoutHidden, new DOMRect(0, 0, whole.width, whole.height), 0);
     return {
+      inkedArea: inkedArea(whole),
       fromHidden: traces.filter((pixel) => !edges.some((isOnEdge) => isOnEdge(pixel))).length,
       sharesPainted: areas.map((area) => changedPixels(whole, withoutShown, area, 48).length / (area.width * area.height)),
     };

@@ -18,6 +18,7 @@ ANSWERS = {
     ("medium", 1): "CEBDAF", ("hard", 77): "GFACBEHD",
 }
 PUZZLES = sorted({(level, seed) for level in ["easy", "medium", "hard"] for seed in range(8)} | set(ANSWERS))
+PAPERS = {"a4": (210, 297), "letter": (215.9, 279.4)}  # in millimeters
 
 # These two grow, and the rest dwindle. Each sheet's legend has to say the same.
 GROWING = {"scarf", "painting"}
@@ -32,8 +33,8 @@ WORDS = {
 }
 
 
-def make_pages(level, seed):
-    arguments = ["--level", level, "--seed", str(seed), "--out", "sheet.svg", "--key", "key.svg"]
+def make_pages(level, seed, paper):
+    arguments = ["--level", level, "--seed", str(seed), "--paper", paper, "--out", "sheet.svg", "--key", "key.svg"]
     subprocess.run([os.environ["PROGRAM"], *arguments], check=True)
     pages = [Path(name).read_text(encoding="utf-8") for name in ["sheet.svg", "key.svg"]]
     for page in pages:
@@ -79,8 +80,9 @@ def distance(area, other):
     return math.hypot(max(other["left"] - x, 0, x - other["right"]), max(other["top"] - y, 0, y - other["bottom"]))
 
 
-def is_on_paper(area):
-    return 0 < area["left"] < area["right"] < 210 and 0 < area["top"] < area["bottom"] < 297
+def is_on_paper(area, paper, margin=0):
+    width, height = PAPERS[paper]
+    return margin < area["left"] < area["right"] < width - margin and margin < area["top"] < area["bottom"] < height - margin
 
 
 def overlap(a, b):
@@ -92,13 +94,23 @@ def is_read_before(first, second):
     return first["right"] < second["left"] if is_level else first["bottom"] < second["top"]
 
 
-def in_reading_order(things):
+def in_reading_order(things, paper):
     """Sorts things by where they lie, left to right and then down, which has to be beyond doubt."""
     ordered = sorted(things, key=lambda thing: sum(is_read_before(other["area"], thing["area"]) for other in things))
     areas = [thing["area"] for thing in ordered]
-    assert all(map(is_on_paper, areas)), f"one of these runs off the paper: {areas}"
+    assert all(is_on_paper(area, paper) for area in areas), f"one of these runs off the paper: {areas}"
     assert all(is_read_before(*pair) for pair in combinations(areas, 2)), f"these aren't in rows: {areas}"
     return ordered
+
+
+def check_paper(page, paper):
+    """A page has to be the paper's size, and a Letter page's drawing has to be well inside it."""
+    assert math.dist((page["paper"]["right"], page["paper"]["bottom"]), PAPERS[paper]) < 0.05, page["paper"]
+    assert abs(page["stretch"] - 1) < 0.001, "the drawing is stretched"
+    if paper == "letter":
+        ink = page["paint"]["inkedArea"]
+        assert is_on_paper(ink, paper, margin=6), f"the drawing is too near an edge: {ink}"
+        assert math.dist(middle(ink), middle(page["paper"])) < 1.5, f"the drawing isn't centered: {ink}"
 
 
 def check_layout(sheet, key, answer):
@@ -140,11 +152,11 @@ def check_paint(paint, thing_count):
     assert min(shares) > 0.25, f"a thing to count stands out in only {min(shares):.0%} of its area"
 
 
-def check_texts(texts):
+def check_texts(texts, paper):
     """Every character has to be readable, whether it's a photo's letter, a number or part of a word."""
     for text in texts:
         words = text["words"]
-        assert is_on_paper(text["area"]), f"{words!r} isn't all on the paper"
+        assert is_on_paper(text["area"], paper), f"{words!r} isn't all on the paper"
         assert text["isUpright"], f"{words!r} is turned or backward"
         assert text["size"] >= 2.5, f"{words!r} is in type of only {text['size']:.1f} mm"
         assert text["shareClear"] > 0.9, f"a character of {words!r} is only {text['shareClear']:.0%} clear"
@@ -170,17 +182,20 @@ def circled(photo, link):
     return found[0][0]
 
 
-def check(level, seed, sheet, key):
+def check(level, seed, paper, sheet, key):
     assert sheet["foot"] == key["foot"] == f"Level: {level}. Seed: {seed}.", (sheet["foot"], key["foot"])
 
     for page in [sheet, key]:
-        check_texts(page["texts"])
+        check_paper(page, paper)
+        check_texts(page["texts"], paper)
 
     hint = "One thing is enough to tell you." if level == "easy" else "No one thing will tell you."
     assert any(text["words"].endswith(f"? {hint}") for text in sheet["texts"]), "the hint is missing"
 
     # From here on, nothing goes by the order of the file.
-    sheet["prints"], key["prints"], key["reasons"] = map(in_reading_order, [sheet["prints"], key["prints"], key["reasons"]])
+    sheet["prints"], key["prints"], key["reasons"] = (
+        in_reading_order(things, paper) for things in [sheet["prints"], key["prints"], key["reasons"]]
+    )
     answer = key["order"].replace(" → ", "")
     assert answer == ANSWERS.get((level, seed), answer), f"the answer has changed to {answer}"
     check_layout(sheet, key, answer)
@@ -232,17 +247,19 @@ def main():
         Path(os.environ["SKIP_FILE"]).write_text("chromium isn't installed")
         return
 
+    puzzles = sorted([(*puzzle, "a4") for puzzle in PUZZLES] + [(*puzzle, "letter") for puzzle in ANSWERS])
+
     # Painting is slow, so each level has a browser of its own.
     pages = {}
-    for level, seed in PUZZLES:
-        pages.setdefault(level, []).extend(make_pages(level, seed))
+    for level, seed, paper in puzzles:
+        pages.setdefault(level, []).extend(make_pages(level, seed, paper))
     with ThreadPoolExecutor() as pool:
         seen = sum(pool.map(look_at, pages, pages.values()), [])
-    assert len(seen) == 2 * len(PUZZLES)
+    assert len(seen) == 2 * len(puzzles)
     counted = set()
-    for (level, seed), sheet, key in zip(PUZZLES, seen[::2], seen[1::2]):
-        print(level, seed, file=sys.stderr)
-        counted |= check(level, seed, sheet, key)
+    for puzzle, sheet, key in zip(puzzles, seen[::2], seen[1::2]):
+        print(*puzzle, file=sys.stderr)
+        counted |= check(*puzzle, sheet, key)
 
     unseen = {(prop, count) for prop in WORDS for count in range(1, 7)} - counted
     assert not unseen, f"these puzzles never show {sorted(unseen)}, so add some"
