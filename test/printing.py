@@ -1,0 +1,116 @@
+#!/usr/bin/env python3
+"""Has a browser print the built program's files with its default settings, and reads the PDFs.
+
+Each page has to fill exactly one side of its paper, and that side has to have just that page's words.
+"""
+import html
+import math
+import os
+import re
+import shutil
+import subprocess
+import zlib
+from concurrent.futures import ThreadPoolExecutor
+from pathlib import Path
+
+PAPERS = {"a4": (595.3, 841.9), "letter": (612, 792)}  # in points
+
+# The options, the paper, and how many sides the sheets and the keys take.
+RUNS = [
+    ("--level hard --seed 77 --paper letter", "letter", 1, 1),
+]
+
+
+def print_to_pdf(file):
+    pdf = file.with_suffix(".pdf")
+    options = ["--headless", "--no-sandbox", f"--user-data-dir={file.stem}", f"--print-to-pdf={pdf}"]
+    subprocess.run(["chromium", *options, file.resolve().as_uri()], check=True, capture_output=True, timeout=300)
+    return pdf.read_bytes()
+
+
+class Pdf:
+    """Only knows PDF as Chromium writes it."""
+
+    def __init__(self, data):
+        self.objects = dict(re.findall(rb"(\d+) 0 obj\n(.*?)\nendobj\n", data, re.S))
+        [catalog] = [body for body in self.objects.values() if body.startswith(b"<</Type /Catalog")]
+        self.sides = self.leaves(self.follow(catalog, b"Pages"))
+
+    def follow(self, body, name):
+        return self.objects[re.search(rb"/%s (\d+) 0 R" % name, body)[1]]
+
+    def stream(self, body, name):
+        return zlib.decompressobj().decompress(self.follow(body, name).partition(b" stream\n")[2])
+
+    def leaves(self, node):
+        kids = re.search(rb"/Kids \[(.*?)\]", node, re.S)
+        if not kids:
+            return [node]
+        return [leaf for kid in re.findall(rb"(\d+) 0 R", kids[1]) for leaf in self.leaves(self.objects[kid])]
+
+    def characters(self, side, font):
+        """What each of a font's glyphs stands for."""
+        table = self.stream(self.follow(side, font), b"ToUnicode").partition(b"endcodespacerange")[2]
+        characters = {}
+        for first, last, start in re.findall(rb"<(\w+)>(?: <(\w+)>)? <(\w+)>\n", table):
+            for i in range(int(last or first, 16) - int(first, 16) + 1):
+                characters[int(first, 16) + i] = chr(int(start, 16) + i)
+        return characters
+
+    def words(self, side):
+        words = ""
+        for font, glyphs in re.findall(rb"/(F\d+) [\d.]+ Tf|<(\w+)> Tj", self.stream(side, b"Contents")):
+            if font:
+                characters = self.characters(side, font)
+            words += "".join(characters[int(glyph, 16)] for glyph in re.findall(rb"....", glyphs))
+        return words
+
+    def background(self, side):
+        """The left, bottom, right and top of the first white rectangle, in points."""
+        drawing, _, rest = self.stream(side, b"Contents").partition(b"1 1 1 RG 1 1 1 rg\n")
+        x, y, width, height = map(float, re.search(rb"(?m)^(.*) re\nf$", rest)[1].split())
+        moves = [[]]
+        for line in drawing.splitlines():
+            if line == b"q":
+                moves.append([])
+            elif line == b"Q":
+                moves.pop()
+            elif line.endswith(b" cm"):
+                moves[-1].append([float(number) for number in line.split()[:6]])
+
+        corners = [(x, y + height), (x + width, y)]
+        for a, b, c, d, e, f in reversed(sum(moves, [])):
+            corners = [(a * x + c * y + e, b * x + d * y + f) for x, y in corners]
+        return [*corners[0], *corners[1]]
+
+
+def check(file, paper, side_count):
+    pages = re.split("<svg xmlns=", file.read_text(encoding="utf-8"))[1:]
+    pdf = Pdf(print_to_pdf(file))
+    assert len(pdf.sides) == len(pages) == side_count, f"{file} has {len(pages)} pages on {len(pdf.sides)} sides"
+
+    for number, (page, side) in enumerate(zip(pages, pdf.sides), 1):
+        where = f"side {number} of {file}"
+        size = [float(edge) for edge in re.search(rb"/MediaBox \[(.*?)\]", side)[1].split()]
+        assert math.dist(size, [0, 0, *PAPERS[paper]]) < 1, f"{where} is {size}"
+        assert math.dist(pdf.background(side), size) < 1, f"the page lies at {pdf.background(side)} on {where}"
+        written = html.unescape("".join(re.findall("<text [^>]*>([^<]*)", page)))
+        assert pdf.words(side) == written, f"{where} says {pdf.words(side)!r}"
+
+
+def main():
+    if not shutil.which("chromium"):
+        Path(os.environ["SKIP_FILE"]).write_text("chromium isn't installed")
+        return
+
+    checks = []
+    for i, (options, paper, sheet_sides, key_sides) in enumerate(RUNS):
+        sheets, keys = Path(f"sheets{i}.svg"), Path(f"keys{i}.svg")
+        subprocess.run([os.environ["PROGRAM"], *options.split(), "--out", sheets, "--key", keys], check=True)
+        checks += [(sheets, paper, sheet_sides), (keys, paper, key_sides)]
+
+    with ThreadPoolExecutor(2) as pool:
+        list(pool.map(check, *zip(*checks)))
+
+
+main()
