@@ -21,11 +21,11 @@ pub fn draw(made: Puzzle, seed: u64, paper: Paper = :a4) -> Text uses nothing {
   }
 
   order = made.places.map(place => "{page.letter(place)}").join(" → ")
-  page.document("The Snapshots in Order", made.level, seed, paper, """
+  page.svg_file(page.of_puzzle("The Snapshots in Order", made.level, seed, paper, """
     <text class='order' x='{page.center}' y='92' font-size='24' font-weight='bold'>{order}</text>
     <text x='{page.center}' y='114'>Each pair of circles with the same number shows why one photo comes before the next.</text>
     {parts}
-    """)
+    """))
 }
 
 // Circles the evidence that links a photo to the one before it, and to the one after it.

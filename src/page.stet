@@ -17,27 +17,62 @@ pub const margin = 32
 // page, and leave 7 mm above and below it.
 const letter_height = 1200
 
-pub fn document(title: Str, level: Level, seed: u64, paper: Paper, body: Html) -> Text {
-  content: Html = """
-    <text x='{center}' y='60' font-size='32' font-weight='bold'>{title}</text>
-    {body}
-    <text x='{center}' y='{height - 24}' font-size='12' font-style='italic'>Level: {level.name}. Seed: {seed}.</text>
+pub fn svg_file(svg: Html) -> Text { svg.xml() + "\n" }
+
+// Holds many pages, which a browser shows one below another, and prints on a side each.
+pub fn html_file(title: Str, paper: Paper, pages: [Html]) -> Text {
+  html: Html = """
+    <!doctype html>
+    <html lang='en'>
+    <meta charset='utf-8'>
+    <title>{title}</title>
+    {print_style(paper)}
+    <style>
+    body \{ margin: 0 }
+    body > svg \{ display: block }
+    body > svg + svg \{ break-before: page }
+    @media screen \{ body \{ background: #ddd } body > svg \{ margin: 4mm auto } }
+    </style>
+    <body>
+    {pages}
+    </body>
+    </html>
     """
-  on_paper(title, content, paper).xml() + "\n"
+  html.into_text() + "\n"
 }
 
-fn on_paper(title: Str, content: Html, paper: Paper) -> Html {
+// Without this, a browser adds margins of its own, and a page spills onto a second side.
+fn print_style(paper: Paper) -> Html {
+  match paper {
+    :a4 => "<style>@page \{ size: A4; margin: 0 }</style>"
+    :letter => "<style>@page \{ size: letter; margin: 0 }</style>"
+  }
+}
+
+// A sheet or a key, which has its level and seed at the foot.
+pub fn of_puzzle(title: Str, level: Level, seed: u64, paper: Paper, body: Html) -> Html {
+  headed(title, paper, """
+    {body}
+    <text x='{center}' y='{height - 24}' font-size='12' font-style='italic'>Level: {level.name}. Seed: {seed}.</text>
+    """)
+}
+
+// Says which of a set's puzzles a page is of, in its top right corner.
+pub fn puzzle_number(number: Int) -> Html {
+  "<text class='number' x='{width - margin}' y='56' font-size='18' font-weight='bold' text-anchor='end'>Puzzle {number}</text>"
+}
+
+pub fn headed(title: Str, paper: Paper, body: Html) -> Html {
   (across, down, units_down) = match paper {
     :a4 => ("210mm", "297mm", height)
     :letter => ("8.5in", "11in", letter_height)
   }
 
-  // Letter is wider than the view box, which SVG centers without stretching it. A browser would add
-  // margins of its own, and so need a second side, if it weren't told not to.
+  // Letter is wider than the view box, which SVG centers without stretching it.
   blank: Html = match paper {
     :a4 => "<rect width='{width}' height='{height}' fill='#fff'/>"
     :letter => """
-      <style>@page \{ size: letter; margin: 0 }</style>
+      {print_style(paper)}
       <rect x='-44' width='{width + 88}' height='{letter_height}' fill='#fff'/>
       """
   }
@@ -47,7 +82,8 @@ fn on_paper(title: Str, content: Html, paper: Paper) -> Html {
      font-family='Georgia, Liberation Serif, serif' font-size='15' text-anchor='middle' fill='{people_art.ink}'>
     <title>{title}</title>
     {blank}
-    {content}
+    <text x='{center}' y='60' font-size='32' font-weight='bold'>{title}</text>
+    {body}
     </svg>
     """
 }

@@ -1,29 +1,58 @@
 // The page that the reader gets.
 import markup
+import ./class_set { Entry }
 import ./evidence { Photo }
 import ./page { Paper }
 import ./picture
 import ./prop_art
 import ./puzzle { Level, Prop, Puzzle }
 
+const title = "Put the Snapshots in Order"
+
 // How far each print is turned, by its place on the sheet.
 const tilts = [-1.4, 1.0, 0.9, -1.2, -0.7, 1.4, 1.2, -0.8]
 
 pub fn draw(made: Puzzle, seed: u64, paper: Paper = :a4) -> Text uses nothing {
-  draw_shuffled(made.level, made.props, made.shuffled(), seed, paper)
+  page.svg_file(draw_shuffled(made.level, made.props, made.shuffled(), seed, paper, ""))
+}
+
+pub fn draw_set(entries: [Entry], paper: Paper) -> Text uses nothing {
+  page.html_file(title, paper, entries.map(entry => draw_numbered(entry, paper)))
+}
+
+fn draw_numbered(entry: Entry, paper: Paper) -> Html {
+  made = entry.puzzle
+  additions: Html = "{page.puzzle_number(entry.number)}{name_line()}"
+  draw_shuffled(made.level, made.props, made.shuffled(), entry.seed, paper, additions)
+}
+
+// The line is just over 50 mm long on Letter. It can't be much longer, or start further in, without
+// meeting a 20-digit seed at the foot. The title leaves no room for it at the top.
+fn name_line() -> Html {
+  """
+    <text x='24' y='1164' font-size='13' text-anchor='start'>Name:</text>
+    {picture.inked("<path class='name-line' d='M62 1167h216'/>")}
+    """
 }
 
 // This isn't told the answer, so it can't give that away by a tilt, the cat or the file's order.
-fn draw_shuffled(level: Level, props: [Prop], photos: [Photo], seed: u64, paper: Paper) -> Text {
+fn draw_shuffled(
+  level: Level,
+  props: [Prop],
+  photos: [Photo],
+  seed: u64,
+  paper: Paper,
+  additions: Html,
+) -> Html {
   var prints = List<Html>()
   for place, slot in page.slots(photos.size, 214, 1088, 14) {
     prints.push(page.print(props, photos[place], place, slot, tilts[place], ""))
   }
 
-  page.document("Put the Snapshots in Order", level, seed, paper, """
+  page.of_puzzle(title, level, seed, paper, """
     <text x='{page.center}' y='86'>Oops! Somebody dropped the party photos. In what order were they taken? {advice(level)}</text>
     <text x='{page.center}' y='106'>Count the things below. They may pause, but they never go back. The guests and the cat prove nothing.</text>
-    {legend(props)}{prints}{answer_boxes(photos.size)}
+    {legend(props)}{prints}{answer_boxes(photos.size)}{additions}
     """)
 }
 

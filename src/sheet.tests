@@ -1,7 +1,7 @@
 import ./camera { Station }
 import ./maker
 import ./solving { is_enough }
-import ./svg_reading { attribute_names, between, letters_on_paper, open_tags, texts, x_at }
+import ./svg_reading { attribute_names, between, letters_on_paper, open_tags, pages, texts, x_at }
 
 test "the sheet has the photos in their shuffled places, lettered from A" (
   level: Level,
@@ -150,4 +150,44 @@ test "nothing on the sheet lets an object show through a guest" {
       expect attribute_names(tag).filter(name => not harmless_attributes.has(name)) == []
     }
   }
+}
+
+test "each sheet in a set is the single one, with just its number and a name line added" (
+  seed: u64,
+  paper: Paper,
+) {
+  entries = class_set.make(:mixed, 3, seed)
+  sheets = pages(draw_set(entries, paper))
+  expect sheets.size == 3
+  for index, entry in entries {
+    additions = page.puzzle_number(index + 1).text() + name_line().text()
+    expect texts(additions) == ["Puzzle {index + 1}", "Name:"]
+    (before, some(after)) = sheets[index].cut_text(additions) else panic("nothing was added")
+    expect before + after == draw(maker.make(Level.all[index], entry.seed), entry.seed, paper)
+  }
+}
+
+// Any more than this could hold an answer, need another file, or make a guest see-through.
+test "the sheets' file has nothing else but a title and the pages' layout" {
+  (paper, size) = each((Paper.a4, "A4"), (Paper.letter, "letter"))
+  var rest = draw_set(class_set.make(:easy, 2, 1), paper)
+  for svg in pages(rest) { rest = rest.replace(svg.trim(), "") }
+
+  expect rest.lines() == [
+    "<!doctype html>",
+    "<html lang='en'>",
+    "<meta charset='utf-8'>",
+    "<title>Put the Snapshots in Order</title>",
+    "<style>@page \{ size: {size}; margin: 0 }</style>",
+    "<style>",
+    "body \{ margin: 0 }",
+    "body > svg \{ display: block }",
+    "body > svg + svg \{ break-before: page }",
+    "@media screen \{ body \{ background: #ddd } body > svg \{ margin: 4mm auto } }",
+    "</style>",
+    "<body>",
+    "",
+    "</body>",
+    "</html>",
+  ]
 }

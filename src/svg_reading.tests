@@ -43,3 +43,11 @@ pub fn between(text: Str, start: Str, end: Str) -> Text {
   (_, some(rest)) = text.cut_text(start) else panic("the start is missing")
   rest.cut_text(end).0
 }
+
+// The pages of an HTML file, each as it would be in a file of its own.
+pub fn pages(html: Str) -> List<Text> {
+  between(html, "<body>\n", "\n</body>")
+    .split_text("<svg xmlns=")
+    .list()[1..]
+    .map(rest => { "<svg xmlns={rest}\n" })
+}
