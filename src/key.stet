@@ -2,6 +2,8 @@
 // Link n, counted from 1, joins the photos at indexes n - 1 and n.
 import markup
 import ./camera
+import ./class_set { Entry }
+import ./marking_list
 import ./page { Paper }
 import ./picture
 import ./prop_art
@@ -12,6 +14,18 @@ const link_colors: List<Text> = [
 ]
 
 pub fn draw(made: Puzzle, seed: u64, paper: Paper = :a4) -> Text uses nothing {
+  page.svg_file(draw_page(made, seed, paper, ""))
+}
+
+// The marking list, and then each puzzle's key.
+pub fn draw_set(entries: [Entry], paper: Paper) -> Text uses nothing {
+  keys = entries.map(
+    entry => draw_page(entry.puzzle, entry.seed, paper, page.puzzle_number(entry.number))
+  )
+  page.html_file("Answers", paper, marking_list.draw(entries, paper) + keys)
+}
+
+fn draw_page(made: Puzzle, seed: u64, paper: Paper, additions: Html) -> Html {
   count = made.photos.size
   var parts = List<Html>()
   for index, slot in page.slots(count, 114, 1140, 34) {
@@ -21,11 +35,11 @@ pub fn draw(made: Puzzle, seed: u64, paper: Paper = :a4) -> Text uses nothing {
   }
 
   order = made.places.map(place => "{page.letter(place)}").join(" → ")
-  page.svg_file(page.of_puzzle("The Snapshots in Order", made.level, seed, paper, """
+  page.of_puzzle("The Snapshots in Order", made.level, seed, paper, """
     <text class='order' x='{page.center}' y='92' font-size='24' font-weight='bold'>{order}</text>
     <text x='{page.center}' y='114'>Each pair of circles with the same number shows why one photo comes before the next.</text>
-    {parts}
-    """))
+    {parts}{additions}
+    """)
 }
 
 // Circles the evidence that links a photo to the one before it, and to the one after it.

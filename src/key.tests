@@ -1,6 +1,6 @@
 import ./maker
 import ./puzzle { Level }
-import ./svg_reading { letters_on_paper, texts }
+import ./svg_reading { letters_on_paper, pages, texts }
 
 test "the key has the photos in order, with a circle for each of their links" (
   level: Level,
@@ -77,4 +77,18 @@ fn expected_reason(made: Puzzle, index: Size, letters: [Text]) -> Text {
   })
 
   "{counted.words}: {counts[index]} in {letters[index]}, then {counts[index + 1]} in {letters[index + 1]}."
+}
+
+test "a set's keys follow its list, and each is the single one with just its number added" (
+  seed: u64,
+  paper: Paper,
+) {
+  entries = class_set.make(:mixed, 3, seed)
+  drawn = pages(draw_set(entries, paper))
+  expect drawn.size == 4 and drawn[0] == page.svg_file(marking_list.draw(entries, paper)[0])
+  for index, entry in entries {
+    number = page.puzzle_number(index + 1).into_text()
+    (before, some(after)) = drawn[index + 1].cut_text(number) else panic("it has no number")
+    expect before + after == draw(maker.make(Level.all[index], entry.seed), entry.seed, paper)
+  }
 }
