@@ -1,20 +1,21 @@
 // The command line. This is the only module that reaches outside the program.
 import cli
 import io
+import ./class_set { Count, Difficulty }
 import ./key
 import ./maker
 import ./page { Paper }
-import ./puzzle { Level }
 import ./sheet
 
 // Makes a puzzle of shuffled party photos to put back in order, as an SVG page.
 data Options {
-  level: Level = :medium,  // how hard the puzzle is
-  seed: u64?,              // which puzzle to make (default: one at random)
-  out: cli.File?,          // save the sheet here instead of printing it
-  key: cli.File?,          // save the answer key here
-  paper: Paper = :a4,      // the size of the pages
-}
+  level: Difficulty = :medium,  // how hard the puzzle is
+  seed: u64?,                   // which puzzle to make (default: one at random)
+  out: cli.File?,               // save the sheet here instead of printing it
+  key: cli.File?,               // save the answer key here
+  paper: Paper = :a4,           // the size of the pages
+  count: Count?,                // make a set of this many puzzles, as HTML
+} where level != :mixed or count is not none, "--level mixed is only for sets, so it needs --count"
 
 Options is cli.Cli {
   level as "-l --level",
@@ -33,28 +34,52 @@ fn is_key_over_sheet(options: Options) -> Bool {
   io.is_same_file(sheet_path, key_file.path())
 }
 
-fn run(options: Options) {
+// Saves or prints the sheet, and then saves the key if it's wanted. For a set, each has many pages.
+fn save(options: Options, draw_sheet: fn() -> Text, draw_key: fn() -> Text) {
+  // This is asked on both sides of the save. Before it, the sheet's file may be missing. After it,
+  // standard output may still lead to the file that was replaced.
+  was_key_over_sheet = is_key_over_sheet(options)
+  io.save_or_print(options.out?.path(), add => add(draw_sheet()))
+  if was_key_over_sheet or is_key_over_sheet(options) { fail KeyOverSheet {} }
+
+  key_file = options.key else return
+  io.save_or_print(key_file.path(), add => add(draw_key()))
+}
+
+// A random seed is kept short, since people copy it from the foot of the sheet.
+fn choose_seed(options: Options) -> u64 { options.seed else u64(Random.below(1_000_000)) }
+
+fn run_single(options: Options) {
   // Both pages are of the one puzzle that was asked for, and are given the seed that made it.
   claim maker.make.calls.size <= 1
   claim before maker.make(level, seed) {
-    level == options.level and (options.seed is none or options.seed == seed)
+    level == options.level.level and (options.seed is none or options.seed == seed)
   }
 
   claim before sheet.draw(drawn, shown) { maker.make(seed: shown) returned drawn }
   claim before key.draw(drawn, shown) { maker.make(seed: shown) returned drawn }
 
-  // A random seed is kept short, since people copy it from the foot of the sheet.
-  seed = options.seed else u64(Random.below(1_000_000))
-  made = maker.make(options.level, seed)
+  level = options.level.level else panic("only a set can be mixed")
+  seed = choose_seed(options)
+  made = maker.make(level, seed)
+  save(
+    options,
+    () => sheet.draw(made, seed, options.paper),
+    () => key.draw(made, seed, options.paper),
+  )
+}
 
-  // This is asked on both sides of the save. Before it, the sheet's file may be missing. After it,
-  // standard output may still lead to the file that was replaced.
-  was_key_over_sheet = is_key_over_sheet(options)
-  io.save_or_print(options.out?.path(), add => add(sheet.draw(made, seed, options.paper)))
-  if was_key_over_sheet or is_key_over_sheet(options) { fail KeyOverSheet {} }
+fn run_set(options: Options, count: Count) {
+  entries = class_set.make(options.level, count, choose_seed(options))
+  save(
+    options,
+    () => sheet.draw_set(entries, options.paper),
+    () => key.draw_set(entries, options.paper),
+  )
+}
 
-  key_file = options.key else return
-  io.save_or_print(key_file.path(), add => add(key.draw(made, seed, options.paper)))
+fn run(options: Options) {
+  if options.count is some(count) { run_set(options, count) } else { run_single(options) }
 }
 
 fn main() -> u8 {

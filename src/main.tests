@@ -1,7 +1,8 @@
 // These tests run the real main on a simulated machine.
 import crc
 import server/scenarios { CommandResult, read_file, run_command, write_file }
-import ./svg_reading { letters_on_paper, texts }
+import ./puzzle { Level }
+import ./svg_reading { letters_on_paper, pages, texts }
 
 fn with_tool(scene: fn()) { scenarios.run(main, autostart: false, scene) }
 
@@ -167,8 +168,15 @@ test "paper changes nothing that's drawn" (level: Level, seed: u64) {
   expect drawing(key.draw(made, seed, :letter)) == drawing(key.draw(made, seed, :a4))
 }
 
-table Refused | arguments: Str                | reason: Str {
-  legal       | "--paper legal -o out -k key" | "--paper has to be one of a4, letter"
+table Refused  | arguments: Str                          | reason: Str {
+  legal        | "--paper legal -o out -k key"           | "--paper has to be one of a4, letter"
+  legal_set    | "--count 2 --paper legal -o out -k key" | "--paper has to be one of a4, letter"
+  none_at_all  | "--count 0 -o out -k key"               | "--count must be 1 to 100"
+  negative     | "--count -1 -o out -k key"              | "--count must be 1 to 100"
+  too_many     | "--level easy --seed 1 --count 101"     | "--count must be 1 to 100"
+  fraction     | "--count 2.5 -o out -k key"             | "--count has to be an integer"
+  mixed_single | "--level mixed --seed 1"                | "--level mixed is only for sets, so it needs --count"
+  mixed_saved  | "--level mixed -o out -k key"           | "--level mixed is only for sets, so it needs --count"
 }
 
 test "a wrong choice exits with 2, says why and writes nothing" with scenarios {
@@ -177,5 +185,65 @@ test "a wrong choice exits with 2, says why and writes nothing" with scenarios {
     expect run_command(refused.arguments)
       == CommandResult { exit_code: 2, stderr: "snapshots: {refused.reason} (see --help)\n" }
     expect read_file("out") is none and read_file("key") is none
+  })
+}
+
+test "a class of thirty gets its sheets in one file, and its list and keys in another"
+    with scenarios {
+  with_tool(() => {
+    expect run_command(
+      "--level easy --seed 1 --count 30 --paper letter --out class.html --key keys.html"
+    ) == CommandResult {}
+    sheets = pages(saved("class.html"))
+    keys = pages(saved("keys.html"))
+    expect sheets.size == 30 and keys.size == 31
+    expect (sheets + keys).all(svg => svg.contains(" width='8.5in' height='11in' "))
+
+    seeds = List.filled_by(33, i => u64(i + 1)).filter(seed => seed is not 4 | 9 | 16)
+    expect sheets.map(svg => seed_on(svg)) == seeds
+
+    // Each sheet and key has the number, level, seed and answer of its row.
+    rows = texts(keys[0])[5..].chunks(4).map(row => copy row)
+    expect rows.size == 30
+    expect rows[3] == ["4", "easy", "5", "DACEB"] and rows[29] == ["30", "easy", "33", "ECADB"]
+    for i, row in rows {
+      number = "Puzzle {row[0]}"
+      foot = "Level: {row[1]}. Seed: {row[2]}."
+      expect texts(sheets[i]).last_items(3) == [number, "Name:", foot]
+      expect texts(keys[i + 1]).last_items(2) == [number, foot]
+      expect letters_on_paper(keys[i + 1]) == row[3]
+    }
+  })
+}
+
+test "a set of one is still a set, and is on A4 unless it's told otherwise" with scenarios {
+  with_tool(() => {
+    printed = run_command("--level easy --seed 40 --count 1").stdout
+    expect printed.starts_with("<!doctype html>")
+    [svg] = pages(printed) else panic("there's one sheet")
+    expect svg.contains(" width='210mm' height='297mm' ")
+    expect texts(svg).last_items(3) == ["Puzzle 1", "Name:", "Level: easy. Seed: 42."]
+  })
+}
+
+test "a random set can be made again from the seed on its first sheet" with scenarios {
+  options = "--level {each(Difficulty.all).name} --count 4"
+  with_tool(() => {
+    first = run_command("{options} --key keys.html")
+    expect run_command("{options} --seed {seed_on(first.stdout)} --key later.html") == first
+    expect saved("later.html") == saved("keys.html")
+    expect seed_on(run_command(options).stdout) != seed_on(first.stdout)
+  })
+}
+
+test "a set's files fail as a single puzzle's do" with scenarios {
+  files = each("-o page -k ./page", "-o nowhere/page -k key", "-o page -k nowhere/key")
+  with_tool(() => {
+    single = run_command("-s 7 {files}")
+    expect single.exit_code != 0 and run_command("-s 7 --count 2 {files}") == single
+    expect read_file("key") is none
+    if files.starts_with("-o page") {
+      expect saved("page") == sheet.draw_set(class_set.make(:medium, 2, 7), :a4)
+    }
   })
 }
