@@ -4,18 +4,24 @@ import io
 import ./class_set { Count, Difficulty }
 import ./key
 import ./maker
+import ./marking_list
 import ./page { Paper }
 import ./sheet
 
 // Makes a puzzle of shuffled party photos to put back in order, as an SVG page.
 data Options {
   level: Difficulty = :medium,  // how hard the puzzle is
-  seed: u64?,                   // which puzzle to make (default: one at random)
+  seed: u64?,                   // which puzzle to make or start from (default: one at random)
   out: cli.File?,               // save the sheet here instead of printing it
   key: cli.File?,               // save the answer key here
-  paper: Paper = :a4,           // the size of the pages
+  paper: Paper?,                // the size of the pages (default: a4)
   count: Count?,                // make a set of this many puzzles, as HTML
-} where level != :mixed or count is not none, "--level mixed is only for sets, so it needs --count"
+  list: Bool,                   // print just the set's answers, as text
+}
+  where level != :mixed or count is not none, "--level mixed is only for sets, so it needs --count",
+    not list or count is not none, "--list is only for sets, so it needs --count",
+    not list or (out is none and key is none and paper is none),
+    "--list draws nothing, so it can't go with --out, --key or --paper"
 
 Options is cli.Cli {
   level as "-l --level",
@@ -49,7 +55,7 @@ fn save(options: Options, draw_sheet: fn() -> Text, draw_key: fn() -> Text) {
 // A random seed is kept short, since people copy it from the foot of the sheet.
 fn choose_seed(options: Options) -> u64 { options.seed else u64(Random.below(1_000_000)) }
 
-fn run_single(options: Options) {
+fn run_single(options: Options, paper: Paper) {
   // Both pages are of the one puzzle that was asked for, and are given the seed that made it.
   claim maker.make.calls.size <= 1
   claim before maker.make(level, seed) {
@@ -62,24 +68,26 @@ fn run_single(options: Options) {
   level = options.level.level else panic("only a set can be mixed")
   seed = choose_seed(options)
   made = maker.make(level, seed)
-  save(
-    options,
-    () => sheet.draw(made, seed, options.paper),
-    () => key.draw(made, seed, options.paper),
-  )
+  save(options, () => sheet.draw(made, seed, paper), () => key.draw(made, seed, paper))
 }
 
-fn run_set(options: Options, count: Count) {
+fn run_set(options: Options, count: Count, paper: Paper) {
   entries = class_set.make(options.level, count, choose_seed(options))
-  save(
-    options,
-    () => sheet.draw_set(entries, options.paper),
-    () => key.draw_set(entries, options.paper),
-  )
+  if options.list {
+    io.write_stdout(marking_list.as_text(entries))
+    return
+  }
+
+  save(options, () => sheet.draw_set(entries, paper), () => key.draw_set(entries, paper))
 }
 
 fn run(options: Options) {
-  if options.count is some(count) { run_set(options, count) } else { run_single(options) }
+  paper = options.paper else :a4
+  if options.count is some(count) {
+    run_set(options, count, paper)
+  } else {
+    run_single(options, paper)
+  }
 }
 
 fn main() -> u8 {

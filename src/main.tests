@@ -177,6 +177,11 @@ table Refused  | arguments: Str                          | reason: Str {
   fraction     | "--count 2.5 -o out -k key"             | "--count has to be an integer"
   mixed_single | "--level mixed --seed 1"                | "--level mixed is only for sets, so it needs --count"
   mixed_saved  | "--level mixed -o out -k key"           | "--level mixed is only for sets, so it needs --count"
+  list_single  | "--list"                                | "--list is only for sets, so it needs --count"
+  list_out     | "--count 2 --list -o out"               | "--list draws nothing, so it can't go with --out, --key or --paper"
+  list_key     | "--count 2 --list -k key"               | "--list draws nothing, so it can't go with --out, --key or --paper"
+  list_a4      | "--count 2 --list --paper a4"           | "--list draws nothing, so it can't go with --out, --key or --paper"
+  list_letter  | "--count 2 --list --paper letter"       | "--list draws nothing, so it can't go with --out, --key or --paper"
 }
 
 test "a wrong choice exits with 2, says why and writes nothing" with scenarios {
@@ -205,6 +210,8 @@ test "a class of thirty gets its sheets in one file, and its list and keys in an
     // Each sheet and key has the number, level, seed and answer of its row.
     rows = texts(keys[0])[5..].chunks(4).map(row => copy row)
     expect rows.size == 30
+    expect run_command("--level easy --seed 1 --count 30 --list").stdout
+      == rows.map(row => row.join(" ") + "\n").join("")
     expect rows[3] == ["4", "easy", "5", "DACEB"] and rows[29] == ["30", "easy", "33", "ECADB"]
     for i, row in rows {
       number = "Puzzle {row[0]}"
@@ -245,5 +252,36 @@ test "a set's files fail as a single puzzle's do" with scenarios {
     if files.starts_with("-o page") {
       expect saved("page") == sheet.draw_set(class_set.make(:medium, 2, 7), :a4)
     }
+  })
+}
+
+fn listed(lines: [Str]) -> CommandResult { CommandResult { stdout: lines.join("\n") + "\n" } }
+
+test "--list prints a line for each puzzle" with scenarios {
+  with_tool(() => {
+    expect run_command("--level easy --seed 1 --count 8 --list") == listed([
+      "1 easy 1 ECBAD",
+      "2 easy 2 DCBAE",
+      "3 easy 3 EACBD",
+      "4 easy 5 DACEB",
+      "5 easy 6 CEDAB",
+      "6 easy 7 CBEAD",
+      "7 easy 8 DCBEA",
+      "8 easy 10 DBEAC",
+    ])
+    expect run_command("--level easy --seed 40 --count 1 --list") == listed(["1 easy 42 DBAEC"])
+    expect run_command("--level mixed --seed 19 --count 5 --list") == listed([
+      "1 easy 19 DACBE",
+      "2 easy 20 DCEBA",
+      "3 medium 21 DFBACE",
+      "4 medium 22 EDCABF",
+      "5 hard 23 CAFBEGDH",
+    ])
+    expect run_command("--level hard --seed 18446744073709551614 --count 4 --list") == listed([
+      "1 hard 18446744073709551614 AHBDECGF",
+      "2 hard 18446744073709551615 CGDEFHAB",
+      "3 hard 0 BCDGAFEH",
+      "4 hard 1 CBDAEFGH",
+    ])
   })
 }

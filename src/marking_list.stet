@@ -13,6 +13,10 @@ fn cells(entry: Entry) -> List<Text> {
   ["{entry.number}", "{entry.puzzle.level.name}", "{entry.seed}", answer]
 }
 
+pub fn as_text(entries: [Entry]) -> Text {
+  entries.map(entry => cells(entry).join(" ") + "\n").join("")
+}
+
 pub fn draw(entries: [Entry], paper: Paper) -> List<Html> {
   entries.chunks(rows_per_page).map(on_page => draw_page(on_page, paper))
 }
