@@ -2,8 +2,10 @@
 """Has a browser print the built program's files with its default settings, and reads the PDFs.
 
 Each page has to fill exactly one side of its paper, and that side has to have just that page's words.
+On screen, a set's pages have to lie one below another.
 """
 import html
+import json
 import math
 import os
 import re
@@ -18,14 +20,35 @@ PAPERS = {"a4": (595.3, 841.9), "letter": (612, 792)}  # in points
 # The options, the paper, and how many sides the sheets and the keys take.
 RUNS = [
     ("--level hard --seed 77 --paper letter", "letter", 1, 1),
+    ("--level easy --seed 1 --count 30 --paper letter", "letter", 30, 31),
+    ("--level mixed --seed 18446744073709551600 --count 41", "a4", 41, 43),
+    ("--seed 1 --count 1", "a4", 1, 2),
 ]
+
+MEASURE_PAGES = """<script>
+document.body.textContent = JSON.stringify([...document.querySelectorAll("svg:not(svg svg)")].map((page) => page.getBoundingClientRect()));
+</script>"""
+
+
+def browse(file, *options):
+    command = ["chromium", "--headless", "--no-sandbox", f"--user-data-dir={file.stem}", *options]
+    return subprocess.run([*command, file.resolve().as_uri()], check=True, capture_output=True, timeout=300).stdout.decode()
 
 
 def print_to_pdf(file):
     pdf = file.with_suffix(".pdf")
-    options = ["--headless", "--no-sandbox", f"--user-data-dir={file.stem}", f"--print-to-pdf={pdf}"]
-    subprocess.run(["chromium", *options, file.resolve().as_uri()], check=True, capture_output=True, timeout=300)
+    browse(file, f"--print-to-pdf={pdf}")
     return pdf.read_bytes()
+
+
+def check_screen(file, page_count):
+    measured = file.with_suffix(".measured.html")
+    measured.write_bytes(file.read_bytes() + MEASURE_PAGES.encode())
+    dom = browse(measured, "--window-size=2600,1400", "--dump-dom")  # Three pages would fit side by side.
+    boxes = json.loads(dom.split("<body>")[1].split("</body>")[0])
+    assert len(boxes) == page_count
+    for above, below in zip(boxes, boxes[1:]):
+        assert above["left"] == below["left"] and above["top"] < above["bottom"] <= below["top"], (above, below)
 
 
 class Pdf:
@@ -97,6 +120,9 @@ def check(file, paper, side_count):
         written = html.unescape("".join(re.findall("<text [^>]*>([^<]*)", page)))
         assert pdf.words(side) == written, f"{where} says {pdf.words(side)!r}"
 
+    if file.suffix == ".html":
+        check_screen(file, side_count)
+
 
 def main():
     if not shutil.which("chromium"):
@@ -105,7 +131,8 @@ def main():
 
     checks = []
     for i, (options, paper, sheet_sides, key_sides) in enumerate(RUNS):
-        sheets, keys = Path(f"sheets{i}.svg"), Path(f"keys{i}.svg")
+        kind = "html" if "--count" in options else "svg"
+        sheets, keys = Path(f"sheets{i}.{kind}"), Path(f"keys{i}.{kind}")
         subprocess.run([os.environ["PROGRAM"], *options.split(), "--out", sheets, "--key", keys], check=True)
         checks += [(sheets, paper, sheet_sides), (keys, paper, key_sides)]
 

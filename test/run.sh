@@ -14,4 +14,22 @@ status=0
 cmp page.svg sheet.svg
 [ "$status" = 2 ]
 
+# The largest set is the same printed or saved, and its keys follow three pages of the list.
+"$PROGRAM" --level hard --seed 18446744073709551615 --count 100 > printed.html
+"$PROGRAM" --level hard --seed 18446744073709551615 --count 100 --out class.html --key keys.html
+cmp printed.html class.html
+[ "$(grep -c "class='print'" class.html)" = 800 ]
+[ "$(grep -c "<svg xmlns" keys.html)" = 103 ]
+
+# A set's keys don't replace its sheets either.
+status=0
+"$PROGRAM" --level hard --seed 18446744073709551615 --count 100 --key page.html > page.html || status=$?
+cmp page.html class.html
+[ "$status" = 2 ]
+
+# The largest easy set needs all but two of the answers that there are.
+for seed in $(seq 0 1000 50000); do
+  [ "$("$PROGRAM" --level easy --seed "$seed" --count 100 --list | cut -d ' ' -f 4 | sort -u | wc -l)" -eq 100 ]
+done
+
 "$PROGRAM" --help | grep -q usage
