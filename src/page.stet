@@ -57,9 +57,10 @@ pub fn of_puzzle(title: Str, level: Level, seed: u64, paper: Paper, body: Html) 
     """)
 }
 
-// Says which of a set's puzzles a page is of, in its top right corner.
+// Says which of a set's puzzles a page is of, in its top right corner. It ends in line with
+// the narrowest key's photos, so that the drawing stays centered.
 pub fn puzzle_number(number: Int) -> Html {
-  "<text class='number' x='{width - margin}' y='56' font-size='18' font-weight='bold' text-anchor='end'>Puzzle {number}</text>"
+  "<text class='number' x='{width - 48}' y='50' font-size='18' font-weight='bold' text-anchor='end'>Puzzle {number}</text>"
 }
 
 pub fn headed(title: Str, paper: Paper, body: Html) -> Html {

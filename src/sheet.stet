@@ -30,8 +30,8 @@ fn draw_numbered(entry: Entry, paper: Paper) -> Html {
 // meeting a 20-digit seed at the foot. The title leaves no room for it at the top.
 fn name_line() -> Html {
   """
-    <text x='24' y='1164' font-size='13' text-anchor='start'>Name:</text>
-    {picture.inked("<path class='name-line' d='M62 1167h216'/>")}
+    <text class='name' x='24' y='1164' font-size='13' text-anchor='start'>Name:</text>
+    {picture.inked("<path class='name' d='M62 1167h216'/>")}
     """
 }
 

@@ -150,6 +150,22 @@ function lookAtSheet() {
   };
 }
 
+// What a page gains in a set, and all the other things that it has to keep away from.
+function lookAtAdditions() {
+  const added = all(".number, .name");
+  const others = all("text, .box, .print > rect, body > svg > rect ~ rect").filter((other) => !added.includes(other));
+  return {
+    added: Object.fromEntries(added.map((element) => [element.textContent || "line", areaOf(element)])),
+    otherAreas: others.map(areaOf),
+  };
+}
+
+// The marking list is nothing but text.
+function lookAtContents() {
+  if (document.querySelector(".order")) return lookAtKey();
+  return document.querySelector(".box") ? lookAtSheet() : {};
+}
+
 const pages = all("template").map((template) => {
   document.body.replaceChildren(template.content);
   const lowest = all("text").reduce((a, b) => (middleOf(a)[1] > middleOf(b)[1] ? a : b));
@@ -161,8 +177,9 @@ const pages = all("template").map((template) => {
     stretch: page.getScreenCTM().a / page.getScreenCTM().d,
     foot: lowest.textContent,
     comparePaint: startPainting(page, hidden, [...shown, ...all(".legend")].flatMap(countables)),
-    lookAtMarks: startMarks(page, all("text"), all(".link > :last-child, .box, .arrow")),
-    ...(document.querySelector(".order") ? lookAtKey() : lookAtSheet()),
+    lookAtMarks: startMarks(page, all("text"), all(".link > :last-child, .box, .arrow, path.name")),
+    ...lookAtAdditions(),
+    ...lookAtContents(),
   };
 });
 

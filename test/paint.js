@@ -49,15 +49,19 @@ function edgeOf(picture, origin) {
 }
 
 // The smallest box that holds all that isn't white, in millimeters.
-function inkedArea(pixels) {
-  const white = { data: new Uint8Array(pixels.data.length).fill(255) };
-  const box = { left: Infinity, right: 0, top: Infinity, bottom: 0 };
+function inkedArea({ data, width, height }) {
+  let [left, right, top, bottom] = [width, 0, height, 0];
   // The last row and column of an A4 page are only partly on the paper.
-  for (const [x, y] of changedPixels(pixels, white, new DOMRect(0, 0, pixels.width - 1, pixels.height - 1), 0)) {
-    [box.left, box.right] = [Math.min(box.left, x), Math.max(box.right, x + 1)];
-    [box.top, box.bottom] = [Math.min(box.top, y), Math.max(box.bottom, y + 1)];
+  for (let y = 0; y < height - 1; y++) {
+    for (let x = 0, at = 4 * y * width; x < width - 1; x++, at += 4) {
+      if ((data[at] & data[at + 1] & data[at + 2]) === 255) continue;
+      left = Math.min(left, x);
+      right = Math.max(right, x + 1);
+      top = Math.min(top, y);
+      bottom = y + 1;
+    }
   }
-  return Object.fromEntries(Object.entries(box).map(([side, at]) => [side, millimeters(at)]));
+  return { left: millimeters(left), right: millimeters(right), top: millimeters(top), bottom: millimeters(bottom) };
 }
 
 // Returns a function that compares the pictures, which can be called once they have loaded.

@@ -4,6 +4,7 @@ import html
 import json
 import math
 import os
+import re
 import shutil
 import subprocess
 import sys
@@ -34,9 +35,10 @@ WORDS = {
 
 
 def make_pages(level, seed, paper):
-    arguments = ["--level", level, "--seed", str(seed), "--paper", paper, "--out", "sheet.svg", "--key", "key.svg"]
+    sheet, key = f"{level}-sheet.svg", f"{level}-key.svg"
+    arguments = ["--level", level, "--seed", str(seed), "--paper", paper, "--out", sheet, "--key", key]
     subprocess.run([os.environ["PROGRAM"], *arguments], check=True)
-    pages = [Path(name).read_text(encoding="utf-8") for name in ["sheet.svg", "key.svg"]]
+    pages = [Path(name).read_text(encoding="utf-8") for name in [sheet, key]]
     for page in pages:
         ElementTree.fromstring(page)  # A viewer shows nothing of a file that isn't well formed.
     return pages
@@ -87,6 +89,11 @@ def is_on_paper(area, paper, margin=0):
 
 def overlap(a, b):
     return a["left"] < b["right"] and b["left"] < a["right"] and a["top"] < b["bottom"] and b["top"] < a["bottom"]
+
+
+def gap(a, b):
+    across = max(a["left"] - b["right"], 0, b["left"] - a["right"])
+    return math.hypot(across, max(a["top"] - b["bottom"], 0, b["top"] - a["bottom"]))
 
 
 def is_read_before(first, second):
@@ -166,13 +173,28 @@ def check_texts(texts, paper):
 
 
 def check_lines(lines, **expected):
-    """Each of the key's circles, and each of the sheet's boxes and arrows, has to be plain to see."""
-    assert Counter(line["kind"] for line in lines) == expected, f"there should be {expected}"
+    """Each of the key's circles, and each of the sheet's boxes, arrows and lines, has to be plain to see."""
+    assert Counter(line["kind"] for line in lines) == Counter(expected), f"there should be {expected}"
     for line in lines:
         # A circle lies on a busy picture, so it has to be thicker, and numbers cover some of it.
         least_width, least_share = (0.5, 0.7) if line["kind"] == "link" else (0.25, 0.9)
         assert line["width"] >= least_width, f"a line of class {line['kind']} is only {line['width']:.2f} mm wide"
         assert line["shareClear"] > least_share, f"a line of class {line['kind']} is only {line['shareClear']:.0%} clear"
+
+
+def check_additions(sheet, key, number):
+    """In a set, both pages gain their number and the sheet a name line, all with room around them."""
+    assert list(sheet["added"]) == ([f"Puzzle {number}", "Name:", "line"] if number else []), sheet["added"]
+    assert list(key["added"]) == ([f"Puzzle {number}"] if number else []), key["added"]
+    for page in [sheet, key]:
+        for name, area in page["added"].items():
+            nearest = min(gap(area, other) for other in page["otherAreas"])
+            assert nearest >= 4, f"{name!r} is only {nearest:.1f} mm from something else"
+
+    if number:
+        label, line = sheet["added"]["Name:"], sheet["added"]["line"]
+        assert line["right"] - line["left"] >= 50, f"the name line is too short: {line}"
+        assert label["right"] <= line["left"] and gap(label, line) < 3, "the line doesn't follow its label"
 
 
 def circled(photo, link):
@@ -182,13 +204,14 @@ def circled(photo, link):
     return found[0][0]
 
 
-def check(level, seed, paper, sheet, key):
+def check(level, seed, paper, sheet, key, number=None):
     assert sheet["foot"] == key["foot"] == f"Level: {level}. Seed: {seed}.", (sheet["foot"], key["foot"])
 
     for page in [sheet, key]:
         check_paper(page, paper)
         check_texts(page["texts"], paper)
 
+    check_additions(sheet, key, number)
     hint = "One thing is enough to tell you." if level == "easy" else "No one thing will tell you."
     assert any(text["words"].endswith(f"? {hint}") for text in sheet["texts"]), "the hint is missing"
 
@@ -212,7 +235,7 @@ def check(level, seed, paper, sheet, key):
     check_paint(key["paint"], in_photos)
     props = list(sheet["prints"][0]["props"])
     check_instructions(sheet, props)
-    check_lines(sheet["lines"], box=len(answer), arrow=len(props) + len(answer) - 1)
+    check_lines(sheet["lines"], box=len(answer), arrow=len(props) + len(answer) - 1, name=1 if number else 0)
     check_lines(key["lines"], link=2 * (len(answer) - 1))
     assert list(orders(counts, props)) == [answer], f"{answer} isn't the one order for {counts}"
 
@@ -242,24 +265,54 @@ def check(level, seed, paper, sheet, key):
     return {(prop, count) for seen in counts.values() for prop, count in seen.items()}
 
 
+def check_list(page, paper, lines):
+    """Read across and then down, a page of the marking list has to have just these lines."""
+    check_paper(page, paper)
+    check_texts(page["texts"], paper)
+    words = [text["words"] for text in in_reading_order(page["texts"], paper)]
+    assert words == " ".join(["Answers Puzzle Level Seed Answer", *lines]).split(), words
+
+
+def solve_singles(level):
+    puzzles = [(*puzzle, "a4") for puzzle in PUZZLES] + [(*puzzle, "letter") for puzzle in ANSWERS]
+    puzzles = [puzzle for puzzle in puzzles if puzzle[0] == level]
+    seen = look_at(level, [page for puzzle in puzzles for page in make_pages(*puzzle)])
+    counted = set()
+    for puzzle, sheet, key in zip(puzzles, seen[::2], seen[1::2], strict=True):
+        print(*puzzle, file=sys.stderr)
+        counted |= check(*puzzle, sheet, key)
+    return counted
+
+
+def solve_set(paper):
+    """Looks at a full page of the list, and a puzzle of each level, with the longest numbers and seeds."""
+    command = [os.environ["PROGRAM"], "--level", "mixed", "--count", "100", "--seed", "18446744073709550000"]
+    lines = subprocess.run([*command, "--list"], check=True, capture_output=True, text=True).stdout.splitlines()
+    files = [Path(f"{name}-{paper}.html") for name in ["class", "keys"]]
+    subprocess.run([*command, "--paper", paper, "--out", files[0], "--key", files[1]], check=True)
+    sheets, keys = (re.findall(r"<svg xmlns.*?</svg>(?=<svg xmlns|\n</body>)", file.read_text(encoding="utf-8"), re.S) for file in files)
+
+    numbers = [1, 35, 100]
+    pairs = [page for number in numbers for page in [sheets[number - 1], keys[3 + number - 1]]]
+    list_page, *seen = look_at(paper, [keys[1], *pairs])
+    check_list(list_page, paper, lines[40:80])
+    for number, sheet, key in zip(numbers, seen[::2], seen[1::2], strict=True):
+        print(lines[number - 1], paper, file=sys.stderr)
+        listed_number, level, seed, answer = lines[number - 1].split()
+        assert listed_number == str(number) and key["order"] == " → ".join(answer), "the list doesn't match the key"
+        check(level, seed, paper, sheet, key, number)
+
+
 def main():
     if not shutil.which("chromium"):
         Path(os.environ["SKIP_FILE"]).write_text("chromium isn't installed")
         return
 
-    puzzles = sorted([(*puzzle, "a4") for puzzle in PUZZLES] + [(*puzzle, "letter") for puzzle in ANSWERS])
-
-    # Painting is slow, so each level has a browser of its own.
-    pages = {}
-    for level, seed, paper in puzzles:
-        pages.setdefault(level, []).extend(make_pages(level, seed, paper))
+    # Painting is slow, so each level and each set has a browser of its own.
     with ThreadPoolExecutor() as pool:
-        seen = sum(pool.map(look_at, pages, pages.values()), [])
-    assert len(seen) == 2 * len(puzzles)
-    counted = set()
-    for puzzle, sheet, key in zip(puzzles, seen[::2], seen[1::2]):
-        print(*puzzle, file=sys.stderr)
-        counted |= check(*puzzle, sheet, key)
+        singles, sets = pool.map(solve_singles, ["easy", "medium", "hard"]), pool.map(solve_set, PAPERS)
+        counted = set().union(*singles)
+        list(sets)
 
     unseen = {(prop, count) for prop in WORDS for count in range(1, 7)} - counted
     assert not unseen, f"these puzzles never show {sorted(unseen)}, so add some"
