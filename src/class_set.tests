@@ -69,7 +69,16 @@ test "a set matches a plain model" (difficulty: Difficulty, count: SmallCount, s
     dealt_levels(count)
   }
 
-  expect make(difficulty, count, seed) == expected_entries(levels, seed)
+  entries = make(difficulty, count, seed)
+  expect entries == expected_entries(levels, seed)
+  expect make(difficulty, count, entries[0].seed) == entries
+}
+
+test "the largest mixed set matches the model, and comes again from its first puzzle's seed" {
+  set_time_limit(120s)
+  entries = make(:mixed, 100, 40)
+  expect entries == expected_entries(dealt_levels(100), 40)
+  expect entries[0].seed == 42 and make(:mixed, 100, 42) == entries
 }
 
 test "the largest easy set finds its hundred answers, of the 102 that there are" {

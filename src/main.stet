@@ -59,7 +59,7 @@ fn run_single(options: Options, paper: Paper) {
   // Both pages are of the one puzzle that was asked for, and are given the seed that made it.
   claim maker.make.calls.size <= 1
   claim before maker.make(level, seed) {
-    level == options.level.level and (options.seed is none or options.seed == seed)
+    level.name == options.level.name and (options.seed is none or options.seed == seed)
   }
 
   claim before sheet.draw(drawn, shown) { maker.make(seed: shown) returned drawn }
@@ -72,6 +72,16 @@ fn run_single(options: Options, paper: Paper) {
 }
 
 fn run_set(options: Options, count: Count, paper: Paper) {
+  // The sheets, the keys and the list are all of the one set that was asked for.
+  claim class_set.make.calls.size <= 1
+  claim before class_set.make(difficulty, size, seed) {
+    difficulty == options.level and size == count and (options.seed is none or options.seed == seed)
+  }
+
+  claim before sheet.draw_set(drawn, _) { class_set.make returned drawn }
+  claim before key.draw_set(drawn, _) { class_set.make returned drawn }
+  claim before marking_list.as_text(listed) { class_set.make returned listed }
+
   entries = class_set.make(options.level, count, choose_seed(options))
   if options.list {
     io.write_stdout(marking_list.as_text(entries))
@@ -82,6 +92,11 @@ fn run_set(options: Options, count: Count, paper: Paper) {
 }
 
 fn run(options: Options) {
+  // Without --count, no seed is passed over, since only one is tried.
+  claim if options.count is none { maker.make.calls.size <= 1 }
+  claim before run_single(given, _) { options.count is none and identical(given, options) }
+  claim before run_set(given, count, _) { options.count == count and identical(given, options) }
+
   paper = options.paper else :a4
   if options.count is some(count) {
     run_set(options, count, paper)
