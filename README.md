@@ -9,8 +9,8 @@ and slices to put the photos back in order, and the key circles the evidence for
     tmp/main --level hard --seed 3 > sheet.svg                 # a particular sheet
     tmp/main --level hard --seed 3 --key key.svg > /dev/null   # its key, later
 
-Both files are A4 pages in SVG, with the level and the seed at the foot. They have to be scaled down
-to print on US Letter.
+Both files are pages in SVG, with the level and the seed at the foot. They're A4, or US Letter with
+`--paper letter`. The paper never changes the puzzle.
 
 | `--level` | Photos | Objects that change | Objects that the reader needs |
 |-|-|-|-|
@@ -20,6 +20,25 @@ to print on US Letter.
 
 It exits with 1 if it can't save a file, and with 2 for a wrong option, which includes a `--key` that
 names the sheet's own file.
+
+## A class set
+
+    tmp/main --level easy --count 30 --paper letter --out class.html --key keys.html
+    tmp/main --level mixed --count 30 --out class.html --key keys.html   # ten of each level, on A4
+    tmp/main --level easy --count 30 --seed 1 --list                     # just the answers, as text
+
+`--count` makes from 1 to 100 numbered puzzles. To print them, open class.html in a browser and print
+it with the default settings. Each sheet takes one side, and has its number and a line for a name.
+Do the same with keys.html, which opens with a list of all the answers, and then has each key. Each
+file is complete in itself, and class.html has no answers in it.
+
+No two puzzles in a set have the same answer, and none is solved by moving one photo. Seeds are tried
+upward, and one that would break either rule is passed over. To get a set again, give the same level
+and count, and the seed at the foot of puzzle 1. To get one puzzle again, give its own level and seed
+without `--count`.
+
+`--list` prints a line such as `4 easy 5 DACEB` for each puzzle: its number, level, seed and answer.
+It can't go with `--out`, `--key` or `--paper`. It and `--level mixed` both need `--count`.
 
 ## What's proved, checked and tested
 
@@ -43,9 +62,17 @@ counts what's in view, and takes each direction from the two counts in the legen
   legend's counts do. A count is always from 1 to 6.
 
 It's also proved that no point of an object "in full view" is cropped or behind a guest, and that
-every point of a hidden one is. And a run makes one puzzle, from the level and seed that were asked
-for, and draws both pages from that puzzle and seed. The compiler sees to it that making and drawing
-a puzzle use no clock, file or other source of chance.
+every point of a hidden one is. And a run without `--count` makes one puzzle, from the level and seed
+that were asked for, and draws both pages from that puzzle and seed. The compiler sees to it that
+making and drawing a puzzle or a set use no clock, file or other source of chance.
+
+Of a set, it's **proved** (src/class_set.stet) that:
+
+- It has as many puzzles as were asked for, numbered from 1, and at the right levels.
+- Each is the puzzle that its level and seed give alone, so all of the above holds of it.
+- No two have the same answer, and none is solved by moving one photo.
+- A run makes one set, and hands that same set to the code that draws the sheets, the keys and the
+  list. What that code puts on each page is only tested.
 
 The spots that are worked out for the photos are proved to run from left to right, and then down.
 Putting each photo in its spot is only tested.
@@ -59,17 +86,27 @@ partly hidden. No proof is about the SVG. The rest is **only tested**:
   the seed at the foot, and any attribute that could make a guest see-through.
 - That the sheet's sentences are true. A test reads them off the sheet, and tries the hint and the
   rules for counting on its puzzle.
-- That the pages look right too. test/solve.py has Chromium draw 28 puzzles, reads each legend, takes
-  the photos by where they lie on the paper, counts what can really be seen, searches all the orders,
-  and compares the result with the key's letters, numbered circles and captions. It also compares
-  pixels, to see that hidden objects leave no trace inside a picture, and that each counted thing,
-  character, circle, answer box and arrow stands out. It's skipped if there's no Chromium, and then
-  nothing checks that those can be seen.
+- That the pages look right too. test/solve.py has Chromium draw 31 puzzles, on both papers and alone
+  or from sets, reads each legend, takes the photos by where they lie on the paper, counts what can
+  really be seen, searches all the orders, and compares the result with the key's letters, numbered
+  circles and captions. It also compares pixels, to see that hidden objects leave no trace inside a
+  picture, and that each counted thing, character, circle, answer box and arrow stands out. It's
+  skipped if there's no Chromium, and then nothing checks that those can be seen.
+- That a set takes the first seed that it may, and so comes again from puzzle 1's. The tests compare
+  it with a plain model.
+- That a set's sheet or key is the single one byte for byte, apart from its number and name line, and
+  matches its row in the list. test/solve.py measures the line, the room around both, and that a
+  Letter page's drawing is centered and 6 mm from the edges. It does so in the fonts that it finds.
+- That each page prints whole on one side. test/printing.py has Chromium print sets on both papers,
+  and a single Letter puzzle, and reads the PDFs. It's skipped too if there's no Chromium. No other
+  browser is tested.
 - That only the objects tell the time. The code that lays out the sheet isn't given the answer, and
   tests show that the room, the guests and the cat are drawn alike at any stage. Over 300 medium
   puzzles, no guest, pose, width of frame or place on the sheet leans toward the start or the end.
-- That the search finds a puzzle, on a sample of seeds. The proofs would let it give up.
+- That the search finds a puzzle, on a sample of seeds. The proofs would let it give up, and would
+  let a set's search go on forever. The largest easy set needs 100 of the 102 answers that it may use.
 - That a level and a seed keep their puzzle when the program changes. The tests pin the plans of 315.
 - That each page is saved whole, in the place that was asked for, and the exit codes.
 
-Hidden objects are still in the SVG file, so someone who opens it in an editor can uncover them.
+Hidden objects are still in the SVG or HTML file, so someone who opens it in an editor can uncover
+them.
