@@ -24,6 +24,11 @@
 15. The file of a set's sheets holds no answer or key.
 16. Printed from a browser with its default settings, each page of a set, and any Letter page, takes
     exactly one side of paper, with nothing cut off and no blank side.
+17. With `--outline`, nothing on any page is drawn in a color or a gray. Lettering is black, and
+    nothing else is solid black but small details such as eyes.
+18. `--outline` never changes a puzzle, a set's seeds, the words or where things lie, and all of the
+    rules above hold with it. So I can still count each thing, and can't see through a guest.
+19. Without `--outline`, every file is byte for byte as it was before there was such an option.
 
 ## Other rules
 
@@ -48,6 +53,11 @@
 - The marking list has forty rows to a page, and each of its pages is headed "Answers".
 - A Letter page has the A4 drawing at 93% of its size: centered, unstretched, and at least 6 mm from
   every edge.
+- In outlines, each measure of lemonade has bubbles in it, to tell it from the jug's foot and from the
+  empty part. The wallpaper's stripes, the prints' shadows and the rosy cheeks are left out.
+- In outlines, the legend has a thin frame in place of its tint. The key's numbers are black on white
+  discs, and each touches its circle. On screen, a set's pages have a black edge, and no gray around
+  them. That edge isn't printed.
 - `--list` is refused with any `--paper`, even `a4`. A refused command line writes nothing.
 - Existing files are replaced. If `--key` names the file or pipe that the sheet goes to, whether by
   `--out` or by standard output, the sheet is saved, the key isn't, and the exit code is 2. A set's
