@@ -144,6 +144,19 @@ test "A4 is the default, and its pages stay byte for byte as they are" with scen
   })
 }
 
+// These checksums were taken before there were outlines.
+test "Letter pages and sets in color stay byte for byte as they are" with scenarios {
+  (options, checksum) = each<(Text, u32)>(
+    ("--level hard --seed 77 --paper letter", 3629203257),
+    ("--level mixed --seed 1 --count 12", 1942610441),
+    ("--level mixed --seed 100 --count 12 --paper letter", 656364876),
+  )
+  with_tool(() => {
+    sheets = run_command("{options} --key keys").stdout
+    expect crc.crc32(0, sheets + saved("keys")) == checksum
+  })
+}
+
 test "a single puzzle can be on Letter paper" with scenarios {
   with_tool(() => {
     expect run_command("--level hard --seed 77 --paper letter --out sheet.svg --key key.svg")
