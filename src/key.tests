@@ -73,7 +73,7 @@ fn expected_reason(made: Puzzle, index: Size, letters: [Text]) -> Text {
   prop = made.props[station]
   counted = Counted.from_name(prop.name) else panic("every kind has its words")
   counts = made.photos.map(photo => {
-    prop_art.draw(prop, photo.stages[station]).text().count("class='count'")
+    prop_art.draw(prop, photo.stages[station], :color).text().count("class='count'")
   })
 
   "{counted.words}: {counts[index]} in {letters[index]}, then {counts[index + 1]} in {letters[index + 1]}."

@@ -26,7 +26,7 @@ pub fn draw(props: [Prop], photo: Photo, place: Int) -> Html {
   var objects = List<Html>()
   for i, prop in props {
     station = Station(i)
-    art = prop_art.draw(prop, photo.stages[station])
+    art = prop_art.draw(prop, photo.stages[station], :color)
     objects.push(clipped(camera.clue_area(station), """
       <g class='prop {prop.name}' transform='translate({camera.center_of(station)} 0)'>{art}</g>
       """))

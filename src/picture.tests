@@ -8,7 +8,7 @@ test "a picture has each object at its stage, behind all of the guests" (level: 
     (behind, _) = svg.cut_text("class='guest'")
     expect svg.count("class='guest'") == photo.view.guests.size
     for station, prop in made.props {
-      expect behind.contains(prop_art.draw(prop, photo.stages[station]).text())
+      expect behind.contains(prop_art.draw(prop, photo.stages[station], :color).text())
     }
   }
 }
@@ -17,7 +17,7 @@ test "a picture has each object at its stage, behind all of the guests" (level: 
 fn scenery(props: [Prop], photo: Photo, place: Int) -> Text {
   var svg = draw(props, photo, place).into_text()
   for station, prop in props {
-    svg = svg.replace(prop_art.draw(prop, photo.stages[station]).text(), "")
+    svg = svg.replace(prop_art.draw(prop, photo.stages[station], :color).text(), "")
   }
 
   svg

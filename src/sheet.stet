@@ -81,9 +81,9 @@ fn legend(props: [Prop]) -> Html {
   for i, prop in props {
     x = page.margin + (page.width - 2 * page.margin) * (2 * i + 1) / (2 * props.size)
     pair = picture.inked("""
-      <g transform='translate(-68 0)'>{prop_art.draw(prop, stage_before_arrow)}</g>
+      <g transform='translate(-68 0)'>{prop_art.draw(prop, stage_before_arrow, :color)}</g>
       <path d='M-12 225h24m-9-9l9 9-9 9' class='arrow' fill='none' stroke-width='4'/>
-      <g transform='translate(68 0)'>{prop_art.draw(prop, stage_after_arrow)}</g>
+      <g transform='translate(68 0)'>{prop_art.draw(prop, stage_after_arrow, :color)}</g>
       """)
     entries.push("""
       <g class='legend {prop.name}' transform='translate({x} 127) scale(0.44) translate(0 -160)'>{pair}</g>

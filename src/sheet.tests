@@ -57,8 +57,8 @@ test "the legend's words and pictures both run forward in time" {
   right = between(svg, "translate(68 0)'>", "<text")
   expect left.count("class='count'") == expected.count_before
   expect right.count("class='count'") == expected.count_after
-  expect left.starts_with(prop_art.draw(prop, 1).text())
-  expect right.starts_with(prop_art.draw(prop, 4).text())
+  expect left.starts_with(prop_art.draw(prop, 1, :color).text())
+  expect right.starts_with(prop_art.draw(prop, 4, :color).text())
 }
 
 test "there's an answer box for each photo, from First on the left to Last on the right" {

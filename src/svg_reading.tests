@@ -20,6 +20,29 @@ pub fn attribute_names(tag: Str) -> List<Text> {
   tag.words().filter(word => word.contains("='")).map(word => "{word.cut('=').0}")
 }
 
+// None of these gives anything a color, or makes it paler as opacity, a style or a filter can.
+const colorless_attributes: List<Text> = [
+  "xmlns", "class", "x", "y", "cx", "cy", "r", "rx", "ry", "d", "width", "height", "viewBox",
+  "transform", "stroke-width", "stroke-linejoin", "stroke-linecap", "font-family", "font-size",
+  "font-style", "font-weight", "text-anchor",
+]
+
+// Each attribute that could put a color or a gray on the page.
+pub fn not_black_or_white(svg: Str) -> List<Text> {
+  var found = List<Text>()
+  for pair in svg.split('\'').list().chunks(2) {
+    [before, value] = pair else continue
+    name = (before.words().last() else panic("a value has no name")).trim_suffix("=")
+    is_plain_paint = name is "fill" | "stroke" and value is "#000" | "#fff" | "none"
+    if not is_plain_paint and not colorless_attributes.has(name) { found.push("{name}={value}") }
+  }
+
+  found
+}
+
+expect not_black_or_white("<g fill='#fff'><path d='M0 0' stroke='red' opacity='0.4'/></g>")
+  == ["stroke=red", "opacity=0.4"]
+
 // The `x` of the element in which `marker` first appears.
 pub fn x_at(svg: Str, marker: Str) -> Int {
   (before, some(_)) = svg.cut_text(marker) else panic("the marker is missing")
