@@ -1,6 +1,7 @@
 // Draws the family. Here x is measured from the middle of each person.
 import markup
 import ./camera { Guest, Person, Pose, Rect }
+import ./coloring { Style }
 
 pub const ink = "#40302c"
 
@@ -58,37 +59,44 @@ fn look_of(person: Person) -> Look {
 }
 
 // Unlike the rest, this is drawn in the room's own coordinates.
-pub fn guest(who: Guest) -> Html {
+pub fn guest(who: Guest, style: Style) -> Html {
   look = look_of(who.person)
   torso = who.torso()
   y = who.shoulder_y
   is_facing_us = who.pose != :back_turned
-  front: Html = if is_facing_us {
-    """
-      <path d='M-17 {y}l-6 17 15 3 8-9 8 9 15-3-6-17-17 11z' fill='#fffaf0'/>
-      <path d='M0 {y + 42}v1m0 28v1m0 28v1m0 28v1' stroke='#fffaf0' stroke-width='6'/>
-      """
-  } else {
-    "<path d='M-50 {y + 62}h100m-100 18h100' stroke='#fffaf0' stroke-width='8' stroke-linecap='butt' opacity='0.6'/>"
-  }
-
+  front = if is_facing_us { collar_and_buttons(y, style) } else { back_stripes(y, style) }
   """
     <g class='guest'>
-    <rect x='{torso.left}' y='{torso.top}' width='{torso.width()}' height='{torso.height()}' fill='{look.top}' stroke='none'/>
+    <rect x='{torso.left}' y='{torso.top}' width='{torso.width()}' height='{torso.height()}' fill='{style.fill(look.top)}' stroke='none'/>
     <g transform='translate({who.x} 0)' stroke-width='2'>
-    <path d='M-49 296l3 110h42l4-62 4 62h42l3-110z' fill='{look.legs}'/>
-    {arms(who.pose, y, look)}
-    <path d='M-52 298V{y + 22}q0-22 26-22h52q26 0 26 22V298q-52 10-104 0z' fill='{look.top}'/>
+    <path d='M-49 296l3 110h42l4-62 4 62h42l3-110z' fill='{style.fill(look.legs)}'/>
+    {arms(who.pose, y, look, style)}
+    <path d='M-52 298V{y + 22}q0-22 26-22h52q26 0 26 22V298q-52 10-104 0z' fill='{style.fill(look.top)}'/>
     {front}
-    <g transform='translate(0 {y - 29})'>{head(look, is_facing_us)}{party_hat(look.legs)}</g>
+    <g transform='translate(0 {y - 29})'>{head(look, is_facing_us, style)}{party_hat(look.legs, style)}</g>
     </g></g>
     """
 }
 
-fn arms(pose: Pose, y: Int, look: Look) -> Html {
-  raised = arm("M40 {y + 24}Q68 {y + 14} 64 {y - 34}", (64, y - 46), look)
-  lowered = arm("M42 {y + 18}Q64 {y + 36} 63 {y + 116}", (63, y + 128), look)
-  bent = arm("M42 {y + 18}Q84 {y + 72} 53 {y + 108}", (54, y + 116), look)
+fn collar_and_buttons(y: Int, style: Style) -> Html {
+  """
+    <path d='M-17 {y}l-6 17 15 3 8-9 8 9 15-3-6-17-17 11z' fill='{style.fill("#fffaf0")}'/>
+    <path d='M0 {y + 42}v1m0 28v1m0 28v1m0 28v1' stroke='{style.stroke("#fffaf0")}' stroke-width='6'/>
+    """
+}
+
+fn back_stripes(y: Int, style: Style) -> Html {
+  match style {
+    :color => "<path d='M-50 {y + 62}h100m-100 18h100' stroke='#fffaf0' stroke-width='8' stroke-linecap='butt' opacity='0.6'/>"
+    :outline =>
+      "<path d='M-52 {y + 58}h104v8h-104zm0 18h104v8h-104z' fill='none' stroke-width='1'/>"
+  }
+}
+
+fn arms(pose: Pose, y: Int, look: Look, style: Style) -> Html {
+  raised = arm("M40 {y + 24}Q68 {y + 14} 64 {y - 34}", (64, y - 46), look, style)
+  lowered = arm("M42 {y + 18}Q64 {y + 36} 63 {y + 116}", (63, y + 128), look, style)
+  bent = arm("M42 {y + 18}Q84 {y + 72} 53 {y + 108}", (54, y + 116), look, style)
   (left, right) = match pose {
     :waving => (lowered, raised)
     :cheering => (raised, raised)
@@ -99,16 +107,17 @@ fn arms(pose: Pose, y: Int, look: Look) -> Html {
   "<g transform='scale(-1 1)'>{left}</g>{right}"
 }
 
-fn arm(path: Str, hand: (Int, Int), look: Look) -> Html {
+// A sleeve is a line of ink, with a slightly narrower one on top to fill it.
+fn arm(path: Str, hand: (Int, Int), look: Look, style: Style) -> Html {
   """
     <path d='{path}' fill='none' stroke-width='23'/>
-    <path d='{path}' fill='none' stroke-width='19' stroke='{look.top}'/>
-    <circle cx='{hand.0}' cy='{hand.1}' r='11.5' fill='{look.skin}'/>
+    <path d='{path}' fill='none' stroke-width='19' stroke='{style.fill(look.top)}'/>
+    <circle cx='{hand.0}' cy='{hand.1}' r='11.5' fill='{style.fill(look.skin)}'/>
     """
 }
 
 // A head of radius 32, around the origin.
-fn head(look: Look, is_facing_us: Bool) -> Html {
+fn head(look: Look, is_facing_us: Bool, style: Style) -> Html {
   behind: Html = match look.hair {
     :bun => "<circle cy='-39' r='15'/>"
     :curls => "<path d='M-30 20a14 14 0 0 1-8-24a15 15 0 0 1 12-25a17 17 0 0 1 26-9a17 17 0 0 1 26 9a15 15 0 0 1 12 25a14 14 0 0 1-8 24z'/>"
@@ -124,37 +133,38 @@ fn head(look: Look, is_facing_us: Bool) -> Html {
     (_, true) => "<path d='M-32-1C-40-46 40-46 32-1Q24-8 18-20Q-4-8-24-14z'/>"
   }
 
-  features: Html = if is_facing_us { face(look.has_glasses) } else { "" }
+  features: Html = if is_facing_us { face(look.has_glasses, style) } else { "" }
   """
-    <g fill='{look.hair_color}'>{behind}</g>
-    <g fill='{look.skin}'><circle cx='-32' cy='4' r='6'/><circle cx='32' cy='4' r='6'/><circle r='32'/></g>
-    {features}<g fill='{look.hair_color}'>{on_top}</g>
+    <g fill='{style.fill(look.hair_color)}'>{behind}</g>
+    <g fill='{style.fill(look.skin)}'><circle cx='-32' cy='4' r='6'/><circle cx='32' cy='4' r='6'/><circle r='32'/></g>
+    {features}<g fill='{style.fill(look.hair_color)}'>{on_top}</g>
     """
 }
 
-fn face(has_glasses: Bool) -> Html {
-  glasses: Html = if has_glasses {
-    "<g fill='#fff' fill-opacity='0.4'><circle cx='-12' r='9'/><circle cx='12' r='9'/><path d='M-3-1h6'/></g>"
-  } else {
-    ""
+fn face(has_glasses: Bool, style: Style) -> Html {
+  frames: Html = "<circle cx='-12' r='9'/><circle cx='12' r='9'/><path d='M-3-1h6'/>"
+  glasses: Html = match (has_glasses, style) {
+    (true, :color) => "<g fill='#fff' fill-opacity='0.4'>{frames}</g>"
+    (true, :outline) => "<g fill='#fff'>{frames}</g>"
+    (false, _) => ""
   }
 
   """
-    <path d='M-21 12h1m40 0h1' stroke='#e8705f' stroke-width='10' opacity='0.35'/>
+    {style.choose("<path d='M-21 12h1m40 0h1' stroke='#e8705f' stroke-width='10' opacity='0.35'/>")}
     {glasses}<path d='M-12-1v2m24-2v2' stroke-width='5'/>
     <path d='M-3 8q3 3 6 0' fill='none'/><path d='M-11 15q11 3 22 0q-3 10-11 10t-11-10z' fill='#fff'/>
     """
 }
 
-fn party_hat(color: Str) -> Html {
+fn party_hat(color: Str, style: Style) -> Html {
   """
-    <g transform='rotate(10)'><path d='M-15-29L0-64L15-29q-15 6-30 0z' fill='#fff1b8'/>
-    <path d='M-9-38l14-8' stroke='{color}' stroke-width='4'/><circle cy='-65' r='4.5' fill='#e8524a'/></g>
+    <g transform='rotate(10)'><path d='M-15-29L0-64L15-29q-15 6-30 0z' fill='{style.fill("#fff1b8")}'/>
+    <path d='M-9-38l14-8' stroke='{style.stroke(color)}' stroke-width='{style.width(4.0)}'/><circle cy='-65' r='4.5' fill='{style.fill("#e8524a")}'/></g>
     """
 }
 
 // She sits in her armchair. Her hands are drawn with the scarf.
-pub fn grandma() -> Html {
+pub fn grandma(style: Style) -> Html {
   look = Look {
     skin: "#f1c6a3",
     hair: :bun,
@@ -164,22 +174,27 @@ pub fn grandma() -> Html {
     has_glasses: true,
   }
 
+  chair_legs: Html = match style {
+    :color => "<path d='M-46 318v14m92-14v14' stroke-width='7'/>"
+    :outline => "<path d='M-49 318v17h7v-17zM42 318v17h7v-17z' fill='#fff'/>"
+  }
+
   """
-    <path d='M-46 318v14m92-14v14' stroke-width='7'/>
-    <g fill='#a5574f'><rect x='-50' y='122' width='100' height='170' rx='34'/>
+    {chair_legs}
+    <g fill='{style.fill("#a5574f")}'><rect x='-50' y='122' width='100' height='170' rx='34'/>
     <rect x='-52' y='268' width='104' height='52' rx='8'/>
     <rect x='-59' y='222' width='22' height='98' rx='11'/><rect x='37' y='222' width='22' height='98' rx='11'/></g>
-    <g fill='#6b5a8e'><ellipse cx='-15' cy='331' rx='13' ry='7'/><ellipse cx='15' cy='331' rx='13' ry='7'/></g>
-    <path d='M-32 240q-10 30-4 84q36 8 72 0q6-54-4-84z' fill='{look.legs}'/>
-    <path d='M-32 244v-34q-14-2-12-20q3-38 28-38h32q25 0 28 38q2 18-12 20v34q-32 8-64 0z' fill='{look.top}'/>
-    <g transform='translate(0 133) scale(0.72)' stroke-width='2.1'>{head(look, true)}</g>
-    <path d='M28 192q24 60 14 140' fill='none' stroke='#e8524a' stroke-width='1.2'/>
-    <circle cx='44' cy='338' r='10' fill='#e8524a'/><path d='M37 333q9 0 14 9m-16-3q7 0 11 7' fill='none' stroke-width='0.9'/>
+    <g fill='{style.fill("#6b5a8e")}'><ellipse cx='-15' cy='331' rx='13' ry='7'/><ellipse cx='15' cy='331' rx='13' ry='7'/></g>
+    <path d='M-32 240q-10 30-4 84q36 8 72 0q6-54-4-84z' fill='{style.fill(look.legs)}'/>
+    <path d='M-32 244v-34q-14-2-12-20q3-38 28-38h32q25 0 28 38q2 18-12 20v34q-32 8-64 0z' fill='{style.fill(look.top)}'/>
+    <g transform='translate(0 133) scale(0.72)' stroke-width='2.1'>{head(look, true, style)}</g>
+    <path d='M28 192q24 60 14 140' fill='none' stroke='{style.stroke("#e8524a")}' stroke-width='1.2'/>
+    <circle cx='44' cy='338' r='10' fill='{style.fill("#e8524a")}'/><path d='M37 333q9 0 14 9m-16-3q7 0 11 7' fill='none' stroke-width='0.9'/>
     """
 }
 
 // She stands behind the cake.
-pub fn birthday_girl() -> Html {
+pub fn birthday_girl(style: Style) -> Html {
   look = Look {
     skin: "#d99f73",
     hair: :long,
@@ -189,16 +204,16 @@ pub fn birthday_girl() -> Html {
   }
 
   """
-    <path d='M-30 270v-74q0-22 20-22h20q20 0 20 22v74z' fill='{look.top}'/>
-    <g transform='translate(0 155) scale(0.68)' stroke-width='2.2'>{head(look, true)}{party_hat(look.legs)}</g>
+    <path d='M-30 270v-74q0-22 20-22h20q20 0 20 22v74z' fill='{style.fill(look.top)}'/>
+    <g transform='translate(0 155) scale(0.68)' stroke-width='2.2'>{head(look, true, style)}{party_hat(look.legs, style)}</g>
     """
 }
 
 // It sits on the floor, with its paws at the origin.
-pub fn cat() -> Html {
+pub fn cat(style: Style) -> Html {
   """
-    <path d='M14-4q22 2 18-22' fill='none' stroke-width='8'/><path d='M14-4q22 2 18-22' fill='none' stroke='#ee9b45' stroke-width='5'/>
-    <g fill='#ee9b45'><path d='M-15 0q-6-22 6-32h16q14 10 10 32z'/>
+    <path d='M14-4q22 2 18-22' fill='none' stroke-width='8'/><path d='M14-4q22 2 18-22' fill='none' stroke='{style.fill("#ee9b45")}' stroke-width='5'/>
+    <g fill='{style.fill("#ee9b45")}'><path d='M-15 0q-6-22 6-32h16q14 10 10 32z'/>
     <path d='M-15-40v-17l10 8h8l10-8v17q0 14-14 14t-14-14z'/></g>
     <path d='M-7-41v1m12-1v1' stroke-width='3'/>
     <path d='M-4-34q3 3 3-1q0 4 3 1M-11-35h-9m29 0h9M-5 0v-12m9 12v-12' fill='none' stroke-width='1'/>

@@ -32,7 +32,7 @@ pub fn draw(props: [Prop], photo: Photo, place: Int) -> Html {
       """))
   }
 
-  guests = photo.view.guests.map(guest => clipped(guest.outline(), people_art.guest(guest)))
+  guests = photo.view.guests.map(guest => clipped(guest.outline(), people_art.guest(guest, :color)))
   """
     <svg class='picture' width='{width}' height='{height}' viewBox='{view_box(frame)}'>
     {inked("{room_art.draw(props)}{cat(frame, place)}{objects}{guests}")}
@@ -51,7 +51,7 @@ pub fn over_room(frame: Rect, marks: Html) -> Html {
 fn cat(frame: Rect, place: Int) -> Html {
   if frame.bottom < 352 { return "" }
   x = frame.left + 50 + place * 173 % (frame.width() - 100)
-  "<g transform='translate({x} 351) scale({if place % 2 == 0 { 1 } else { -1 }} 1)'>{people_art.cat()}</g>"
+  "<g transform='translate({x} 351) scale({if place % 2 == 0 { 1 } else { -1 }} 1)'>{people_art.cat(:color)}</g>"
 }
 
 // Gives a drawing the outlines that all of the art expects.

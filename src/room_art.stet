@@ -76,8 +76,8 @@ fn wall_hanging(prop: Prop) -> Html {
 // What's under or behind an object, apart from the table.
 fn furniture(prop: Prop) -> Html {
   match prop {
-    :cake => people_art.birthday_girl()
-    :scarf => people_art.grandma()
+    :cake => people_art.birthday_girl(:color)
+    :scarf => people_art.grandma(:color)
     :painting => """
       <g fill='#c9975b'><path d='M-4 142h8v180h-8z'/><path d='M-12 148h8l-28 188h-8zM12 148h-8l28 188h8z'/>
       <rect x='-50' y='264' width='100' height='9' rx='2'/></g>
