@@ -11,7 +11,9 @@ test "the key has the photos in order, with a circle for each of their links" (
   prints = svg.split_text("class='print'").list()[1..]
   expect prints.size == level.photo_count
   for index, print in prints {
-    expect print.contains(picture.draw(made.props, made.photos[index], made.places[index]).text())
+    expect print.contains(
+      picture.draw(made.props, made.photos[index], made.places[index], :color).text()
+    )
     links = print.split_text("class='link ").list()[1..]
     expect links.size == if index == 0 or index == prints.size - 1 { 1 } else { 2 }
     for i, link in links {

@@ -1,7 +1,7 @@
 // What the sheet and the key share: a page, with photos laid out on it in two columns.
 import markup
+import ./coloring { Style }
 import ./evidence { Photo }
-import ./people_art
 import ./picture
 import ./puzzle { Level, Prop }
 
@@ -80,7 +80,7 @@ pub fn headed(title: Str, paper: Paper, body: Html) -> Html {
 
   """
     <svg xmlns='http://www.w3.org/2000/svg' width='{across}' height='{down}' viewBox='0 0 {width} {units_down}'
-     font-family='Georgia, Liberation Serif, serif' font-size='15' text-anchor='middle' fill='{people_art.ink}'>
+     font-family='Georgia, Liberation Serif, serif' font-size='15' text-anchor='middle' fill='{Style.color.ink}'>
     <title>{title}</title>
     {blank}
     <text x='{center}' y='60' font-size='32' font-weight='bold'>{title}</text>
@@ -140,7 +140,7 @@ pub fn print(
     <rect x='3' y='3' width='{card_width}' height='{card_height}' rx='3' fill='#ddd5cb'/>
     <rect width='{card_width}' height='{card_height}' rx='3' fill='#fffdf8' stroke='#a89c8f'/>
     <text class='letter' x='18' y='36' font-size='28' font-weight='bold'>{letter(place)}</text>
-    <g transform='translate(36 8)'>{picture.draw(props, photo, place)}
+    <g transform='translate(36 8)'>{picture.draw(props, photo, place, :color)}
     <rect width='{picture.width}' height='{picture.height}' fill='none' stroke='#a89c8f'/>{marks}</g></g>
     """
 }

@@ -3,8 +3,6 @@ import markup
 import ./camera { Guest, Person, Pose, Rect }
 import ./coloring { Style }
 
-pub const ink = "#40302c"
-
 type Hair = bun | short | bald | curls | long
 
 data Look { skin: Str, hair: Hair, hair_color: Str, top: Str, legs: Str, has_glasses: Bool = false }

@@ -1,6 +1,7 @@
 // Draws one photo: the room, then the objects, and then the guests in front of them.
 import markup
 import ./camera { Rect, Station }
+import ./coloring { Style }
 import ./evidence { Photo }
 import ./people_art
 import ./prop_art
@@ -21,21 +22,21 @@ pub proof fn a_frame_fills_its_picture(frame: Rect) {
 //
 // Each object is clipped to its clue area and each guest to their outline, so that no slip in a
 // drawing can cover or reveal anything that `camera` says it doesn't.
-pub fn draw(props: [Prop], photo: Photo, place: Int) -> Html {
+pub fn draw(props: [Prop], photo: Photo, place: Int, style: Style) -> Html {
   frame = photo.view.frame
   var objects = List<Html>()
   for i, prop in props {
     station = Station(i)
-    art = prop_art.draw(prop, photo.stages[station], :color)
+    art = prop_art.draw(prop, photo.stages[station], style)
     objects.push(clipped(camera.clue_area(station), """
       <g class='prop {prop.name}' transform='translate({camera.center_of(station)} 0)'>{art}</g>
       """))
   }
 
-  guests = photo.view.guests.map(guest => clipped(guest.outline(), people_art.guest(guest, :color)))
+  guests = photo.view.guests.map(guest => clipped(guest.outline(), people_art.guest(guest, style)))
   """
     <svg class='picture' width='{width}' height='{height}' viewBox='{view_box(frame)}'>
-    {inked("{room_art.draw(props)}{cat(frame, place)}{objects}{guests}")}
+    {inked("{room_art.draw(props, style)}{cat(frame, place, style)}{objects}{guests}", style)}
     </svg>
     """
 }
@@ -48,15 +49,15 @@ pub fn over_room(frame: Rect, marks: Html) -> Html {
 }
 
 // The cat goes by the photo's place on the sheet, so that it says nothing about the time.
-fn cat(frame: Rect, place: Int) -> Html {
+fn cat(frame: Rect, place: Int, style: Style) -> Html {
   if frame.bottom < 352 { return "" }
   x = frame.left + 50 + place * 173 % (frame.width() - 100)
-  "<g transform='translate({x} 351) scale({if place % 2 == 0 { 1 } else { -1 }} 1)'>{people_art.cat(:color)}</g>"
+  "<g transform='translate({x} 351) scale({if place % 2 == 0 { 1 } else { -1 }} 1)'>{people_art.cat(style)}</g>"
 }
 
 // Gives a drawing the outlines that all of the art expects.
-pub fn inked(art: Html) -> Html {
-  "<g stroke='{people_art.ink}' stroke-width='1.5' stroke-linejoin='round' stroke-linecap='round'>{art}</g>"
+pub fn inked(art: Html, style: Style) -> Html {
+  "<g stroke='{style.ink}' stroke-width='1.5' stroke-linejoin='round' stroke-linecap='round'>{art}</g>"
 }
 
 fn clipped(area: Rect, art: Html) -> Html {

@@ -1,4 +1,4 @@
-fn table_count(props: [Prop]) -> Int { draw(props).text().count("class='table'") }
+fn table_count(props: [Prop]) -> Int { draw(props, :color).text().count("class='table'") }
 
 test "objects that stand side by side share a table" {
   expect table_count([:candles, :cake, :lemonade, :scarf]) == 1

@@ -31,7 +31,7 @@ fn draw_numbered(entry: Entry, paper: Paper) -> Html {
 fn name_line() -> Html {
   """
     <text class='name' x='24' y='1164' font-size='13' text-anchor='start'>Name:</text>
-    {picture.inked("<path class='name' d='M62 1167h216'/>")}
+    {picture.inked("<path class='name' d='M62 1167h216'/>", :color)}
     """
 }
 
@@ -80,11 +80,14 @@ fn legend(props: [Prop]) -> Html {
   var entries = List<Html>()
   for i, prop in props {
     x = page.margin + (page.width - 2 * page.margin) * (2 * i + 1) / (2 * props.size)
-    pair = picture.inked("""
-      <g transform='translate(-68 0)'>{prop_art.draw(prop, stage_before_arrow, :color)}</g>
-      <path d='M-12 225h24m-9-9l9 9-9 9' class='arrow' fill='none' stroke-width='4'/>
-      <g transform='translate(68 0)'>{prop_art.draw(prop, stage_after_arrow, :color)}</g>
-      """)
+    pair = picture.inked(
+      """
+        <g transform='translate(-68 0)'>{prop_art.draw(prop, stage_before_arrow, :color)}</g>
+        <path d='M-12 225h24m-9-9l9 9-9 9' class='arrow' fill='none' stroke-width='4'/>
+        <g transform='translate(68 0)'>{prop_art.draw(prop, stage_after_arrow, :color)}</g>
+        """,
+      :color,
+    )
     entries.push("""
       <g class='legend {prop.name}' transform='translate({x} 127) scale(0.44) translate(0 -160)'>{pair}</g>
       <text class='label' x='{x}' y='200' font-size='12'>{how_it_changes(prop)}</text>
@@ -110,7 +113,7 @@ fn answer_boxes(count: Size) -> Html {
 
   """
     <text x='{left - 14}' y='1124' font-size='18' text-anchor='end'>First</text>
-    {picture.inked("<g fill='none'>{boxes}</g>")}
+    {picture.inked("<g fill='none'>{boxes}</g>", :color)}
     <text x='{page.width - left + 14}' y='1124' font-size='18' text-anchor='start'>Last</text>
     """
 }

@@ -12,7 +12,9 @@ test "the sheet has the photos in their shuffled places, lettered from A" (
   prints = svg.split_text("class='print'").list()[1..]
   expect prints.size == level.photo_count
   for index, place in made.places {
-    expect prints[place].contains(picture.draw(made.props, made.photos[index], place).text())
+    expect prints[place].contains(
+      picture.draw(made.props, made.photos[index], place, :color).text()
+    )
     expect prints[place].contains(">{"ABCDEFGH"[place..place + 1]}</text>")
   }
 }
