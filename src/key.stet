@@ -22,7 +22,7 @@ pub fn draw_set(entries: [Entry], paper: Paper) -> Text uses nothing {
   keys = entries.map(
     entry => draw_page(entry.puzzle, entry.seed, paper, page.puzzle_number(entry.number))
   )
-  page.html_file("Answers", paper, marking_list.draw(entries, paper) + keys)
+  page.html_file("Answers", paper, :color, marking_list.draw(entries, paper) + keys)
 }
 
 fn draw_page(made: Puzzle, seed: u64, paper: Paper, additions: Html) -> Html {
@@ -30,12 +30,14 @@ fn draw_page(made: Puzzle, seed: u64, paper: Paper, additions: Html) -> Html {
   var parts = List<Html>()
   for index, slot in page.slots(count, 114, 1140, 34) {
     photo = made.photos[index]
-    parts.push(page.print(made.props, photo, made.places[index], slot, 0.0, circles(made, index)))
+    parts.push(
+      page.print(made.props, photo, made.places[index], slot, 0.0, :color, circles(made, index))
+    )
     if index + 1 < count { parts.push(caption(made, index + 1, slot)) }
   }
 
   order = made.places.map(place => "{page.letter(place)}").join(" → ")
-  page.of_puzzle("The Snapshots in Order", made.level, seed, paper, """
+  page.of_puzzle("The Snapshots in Order", made.level, seed, paper, :color, """
     <text class='order' x='{page.center}' y='92' font-size='24' font-weight='bold'>{order}</text>
     <text x='{page.center}' y='114'>Each pair of circles with the same number shows why one photo comes before the next.</text>
     {parts}{additions}

@@ -88,7 +88,7 @@ fn run_set(options: Options, count: Count, paper: Paper) {
     return
   }
 
-  save(options, () => sheet.draw_set(entries, paper), () => key.draw_set(entries, paper))
+  save(options, () => sheet.draw_set(entries, paper, :color), () => key.draw_set(entries, paper))
 }
 
 fn run(options: Options) {

@@ -263,7 +263,7 @@ test "a set's files fail as a single puzzle's do" with scenarios {
     expect single.exit_code != 0 and run_command("-s 7 --count 2 {files}") == single
     expect read_file("key") is none
     if files.starts_with("-o page") {
-      expect saved("page") == sheet.draw_set(class_set.make(:medium, 2, 7), :a4)
+      expect saved("page") == sheet.draw_set(class_set.make(:medium, 2, 7), :a4, :color)
     }
   })
 }

@@ -34,7 +34,7 @@ fn draw_page(entries: [Entry], paper: Paper) -> Html {
     rows.push(draw_row(cells(entry), y))
   }
 
-  page.headed("Answers", paper, """
+  page.headed("Answers", paper, :color, """
     <g font-size='18'>
     <g font-weight='bold'>{draw_row(["Puzzle", "Level", "Seed", "Answer"], 110)}</g>
     <rect x='120' y='120' width='600' height='1.5'/>

@@ -20,25 +20,42 @@ const letter_height = 1200
 pub fn svg_file(svg: Html) -> Text { svg.xml() + "\n" }
 
 // Holds many pages, which a browser shows one below another, and prints on a side each.
-pub fn html_file(title: Str, paper: Paper, pages: [Html]) -> Text {
+pub fn html_file(title: Str, paper: Paper, style: Style, pages: [Html]) -> Text {
   html: Html = """
     <!doctype html>
     <html lang='en'>
     <meta charset='utf-8'>
     <title>{title}</title>
     {print_style(paper)}
-    <style>
-    body \{ margin: 0 }
-    body > svg \{ display: block }
-    body > svg + svg \{ break-before: page }
-    @media screen \{ body \{ background: #ddd } body > svg \{ margin: 4mm auto } }
-    </style>
+    {layout_style(style)}
     <body>
     {pages}
     </body>
     </html>
     """
   html.into_text() + "\n"
+}
+
+// On screen, gray sets the pages apart, or in outline a black edge does.
+fn layout_style(style: Style) -> Html {
+  match style {
+    :color => """
+      <style>
+      body \{ margin: 0 }
+      body > svg \{ display: block }
+      body > svg + svg \{ break-before: page }
+      @media screen \{ body \{ background: #ddd } body > svg \{ margin: 4mm auto } }
+      </style>
+      """
+    :outline => """
+      <style>
+      body \{ margin: 0 }
+      body > svg \{ display: block }
+      body > svg + svg \{ break-before: page }
+      @media screen \{ body > svg \{ margin: 4mm auto; outline: 1px solid #000 } }
+      </style>
+      """
+  }
 }
 
 // Without this, a browser adds margins of its own, and a page spills onto a second side.
@@ -50,8 +67,15 @@ fn print_style(paper: Paper) -> Html {
 }
 
 // A sheet or a key, which has its level and seed at the foot.
-pub fn of_puzzle(title: Str, level: Level, seed: u64, paper: Paper, body: Html) -> Html {
-  headed(title, paper, """
+pub fn of_puzzle(
+  title: Str,
+  level: Level,
+  seed: u64,
+  paper: Paper,
+  style: Style,
+  body: Html,
+) -> Html {
+  headed(title, paper, style, """
     {body}
     <text x='{center}' y='{height - 24}' font-size='12' font-style='italic'>Level: {level.name}. Seed: {seed}.</text>
     """)
@@ -63,7 +87,7 @@ pub fn puzzle_number(number: Int) -> Html {
   "<text class='number' x='{width - 48}' y='50' font-size='18' font-weight='bold' text-anchor='end'>Puzzle {number}</text>"
 }
 
-pub fn headed(title: Str, paper: Paper, body: Html) -> Html {
+pub fn headed(title: Str, paper: Paper, style: Style, body: Html) -> Html {
   (across, down, units_down) = match paper {
     :a4 => ("210mm", "297mm", height)
     :letter => ("8.5in", "11in", letter_height)
@@ -80,7 +104,7 @@ pub fn headed(title: Str, paper: Paper, body: Html) -> Html {
 
   """
     <svg xmlns='http://www.w3.org/2000/svg' width='{across}' height='{down}' viewBox='0 0 {width} {units_down}'
-     font-family='Georgia, Liberation Serif, serif' font-size='15' text-anchor='middle' fill='{Style.color.ink}'>
+     font-family='Georgia, Liberation Serif, serif' font-size='15' text-anchor='middle' fill='{style.ink}'>
     <title>{title}</title>
     {blank}
     <text x='{center}' y='60' font-size='32' font-weight='bold'>{title}</text>
@@ -133,14 +157,15 @@ pub fn print(
   place: Int,
   slot: Slot,
   degrees: F64,
+  style: Style,
   marks: Html,
 ) -> Html {
   """
     <g class='print' transform='translate({slot.x} {slot.y}) rotate({degrees}) scale({slot.scale.to_fixed(3)}) translate({-card_width / 2} {-card_height / 2})'>
-    <rect x='3' y='3' width='{card_width}' height='{card_height}' rx='3' fill='#ddd5cb'/>
-    <rect width='{card_width}' height='{card_height}' rx='3' fill='#fffdf8' stroke='#a89c8f'/>
+    {style.choose("<rect x='3' y='3' width='{card_width}' height='{card_height}' rx='3' fill='#ddd5cb'/>")}
+    <rect width='{card_width}' height='{card_height}' rx='3' fill='{style.fill("#fffdf8")}' stroke='{style.stroke("#a89c8f")}'/>
     <text class='letter' x='18' y='36' font-size='28' font-weight='bold'>{letter(place)}</text>
-    <g transform='translate(36 8)'>{picture.draw(props, photo, place, :color)}
-    <rect width='{picture.width}' height='{picture.height}' fill='none' stroke='#a89c8f'/>{marks}</g></g>
+    <g transform='translate(36 8)'>{picture.draw(props, photo, place, style)}
+    <rect width='{picture.width}' height='{picture.height}' fill='none' stroke='{style.stroke("#a89c8f")}'/>{marks}</g></g>
     """
 }

@@ -1,6 +1,7 @@
 // The page that the reader gets.
 import markup
 import ./class_set { Entry }
+import ./coloring { Style }
 import ./evidence { Photo }
 import ./page { Paper }
 import ./picture
@@ -12,26 +13,27 @@ const title = "Put the Snapshots in Order"
 // How far each print is turned, by its place on the sheet.
 const tilts = [-1.4, 1.0, 0.9, -1.2, -0.7, 1.4, 1.2, -0.8]
 
-pub fn draw(made: Puzzle, seed: u64, paper: Paper = :a4) -> Text uses nothing {
-  page.svg_file(draw_shuffled(made.level, made.props, made.shuffled(), seed, paper, ""))
+pub fn draw(made: Puzzle, seed: u64, paper: Paper = :a4, style: Style = :color) -> Text
+    uses nothing {
+  page.svg_file(draw_shuffled(made.level, made.props, made.shuffled(), seed, paper, style, ""))
 }
 
-pub fn draw_set(entries: [Entry], paper: Paper) -> Text uses nothing {
-  page.html_file(title, paper, entries.map(entry => draw_numbered(entry, paper)))
+pub fn draw_set(entries: [Entry], paper: Paper, style: Style) -> Text uses nothing {
+  page.html_file(title, paper, style, entries.map(entry => draw_numbered(entry, paper, style)))
 }
 
-fn draw_numbered(entry: Entry, paper: Paper) -> Html {
+fn draw_numbered(entry: Entry, paper: Paper, style: Style) -> Html {
   made = entry.puzzle
-  additions: Html = "{page.puzzle_number(entry.number)}{name_line()}"
-  draw_shuffled(made.level, made.props, made.shuffled(), entry.seed, paper, additions)
+  additions: Html = "{page.puzzle_number(entry.number)}{name_line(style)}"
+  draw_shuffled(made.level, made.props, made.shuffled(), entry.seed, paper, style, additions)
 }
 
 // The line is just over 50 mm long on Letter. It can't be much longer, or start further in, without
 // meeting a 20-digit seed at the foot. The title leaves no room for it at the top.
-fn name_line() -> Html {
+fn name_line(style: Style) -> Html {
   """
     <text class='name' x='24' y='1164' font-size='13' text-anchor='start'>Name:</text>
-    {picture.inked("<path class='name' d='M62 1167h216'/>", :color)}
+    {picture.inked("<path class='name' d='M62 1167h216'/>", style)}
     """
 }
 
@@ -42,17 +44,18 @@ fn draw_shuffled(
   photos: [Photo],
   seed: u64,
   paper: Paper,
+  style: Style,
   additions: Html,
 ) -> Html {
   var prints = List<Html>()
   for place, slot in page.slots(photos.size, 214, 1088, 14) {
-    prints.push(page.print(props, photos[place], place, slot, tilts[place], ""))
+    prints.push(page.print(props, photos[place], place, slot, tilts[place], style, ""))
   }
 
-  page.of_puzzle(title, level, seed, paper, """
+  page.of_puzzle(title, level, seed, paper, style, """
     <text x='{page.center}' y='86'>Oops! Somebody dropped the party photos. In what order were they taken? {advice(level)}</text>
     <text x='{page.center}' y='106'>Count the things below. They may pause, but they never go back. The guests and the cat prove nothing.</text>
-    {legend(props)}{prints}{answer_boxes(photos.size)}{additions}
+    {legend(props, style)}{prints}{answer_boxes(photos.size, style)}{additions}
     """)
 }
 
@@ -76,17 +79,17 @@ pub const stage_before_arrow = 1
 pub const stage_after_arrow = 4
 
 // Shows each object early and late.
-fn legend(props: [Prop]) -> Html {
+fn legend(props: [Prop], style: Style) -> Html {
   var entries = List<Html>()
   for i, prop in props {
     x = page.margin + (page.width - 2 * page.margin) * (2 * i + 1) / (2 * props.size)
     pair = picture.inked(
       """
-        <g transform='translate(-68 0)'>{prop_art.draw(prop, stage_before_arrow, :color)}</g>
+        <g transform='translate(-68 0)'>{prop_art.draw(prop, stage_before_arrow, style)}</g>
         <path d='M-12 225h24m-9-9l9 9-9 9' class='arrow' fill='none' stroke-width='4'/>
-        <g transform='translate(68 0)'>{prop_art.draw(prop, stage_after_arrow, :color)}</g>
+        <g transform='translate(68 0)'>{prop_art.draw(prop, stage_after_arrow, style)}</g>
         """,
-      :color,
+      style,
     )
     entries.push("""
       <g class='legend {prop.name}' transform='translate({x} 127) scale(0.44) translate(0 -160)'>{pair}</g>
@@ -94,13 +97,20 @@ fn legend(props: [Prop]) -> Html {
       """)
   }
 
+  panel_width = page.width - 2 * page.margin
+  panel: Html = match style {
+    :color =>
+      "<rect x='{page.margin}' y='119' width='{panel_width}' height='90' rx='10' fill='#f7f1e6'/>"
+    :outline => "<rect x='{page.margin}' y='119' width='{panel_width}' height='90' rx='10' fill='none' stroke='#000'/>"
+  }
+
   """
-    <rect x='{page.margin}' y='119' width='{page.width - 2 * page.margin}' height='90' rx='10' fill='#f7f1e6'/>
+    {panel}
     {entries}
     """
 }
 
-fn answer_boxes(count: Size) -> Html {
+fn answer_boxes(count: Size, style: Style) -> Html {
   left = page.center - (66 * count - 22) / 2
   var boxes = List<Html>()
   for i in 0..count {
@@ -113,7 +123,7 @@ fn answer_boxes(count: Size) -> Html {
 
   """
     <text x='{left - 14}' y='1124' font-size='18' text-anchor='end'>First</text>
-    {picture.inked("<g fill='none'>{boxes}</g>", :color)}
+    {picture.inked("<g fill='none'>{boxes}</g>", style)}
     <text x='{page.width - left + 14}' y='1124' font-size='18' text-anchor='start'>Last</text>
     """
 }

@@ -1,20 +1,22 @@
 import ./camera { Station }
 import ./maker
 import ./solving { is_enough }
-import ./svg_reading { attribute_names, between, letters_on_paper, open_tags, pages, texts, x_at }
+import ./svg_reading {
+  attribute_names, between, letters_on_paper, not_black_or_white, open_tags, pages, placing,
+  text_colors, texts, x_at,
+}
 
 test "the sheet has the photos in their shuffled places, lettered from A" (
   level: Level,
   seed: u64,
+  style: Style,
 ) {
   made = maker.make(level, seed)
-  svg = draw(made, seed)
+  svg = draw(made, seed, style: style)
   prints = svg.split_text("class='print'").list()[1..]
   expect prints.size == level.photo_count
   for index, place in made.places {
-    expect prints[place].contains(
-      picture.draw(made.props, made.photos[index], place, :color).text()
-    )
+    expect prints[place].contains(picture.draw(made.props, made.photos[index], place, style).text())
     expect prints[place].contains(">{"ABCDEFGH"[place..place + 1]}</text>")
   }
 }
@@ -52,15 +54,16 @@ table LegendEntry | words: Str            | count_before: Int | count_after: Int
 test "the legend's words and pictures both run forward in time" {
   prop = each(Prop.all)
   expected = LegendEntry.from_name(prop.name) else panic("every kind has an entry")
-  svg = legend([prop]).into_text()
+  style = each(Style.all)
+  svg = legend([prop], style).into_text()
   expect texts(svg) == [expected.words]
 
   left = between(svg, "translate(-68 0)'>", "<path d='M-12 225h24m-9-9l9 9-9 9'")
   right = between(svg, "translate(68 0)'>", "<text")
   expect left.count("class='count'") == expected.count_before
   expect right.count("class='count'") == expected.count_after
-  expect left.starts_with(prop_art.draw(prop, 1, :color).text())
-  expect right.starts_with(prop_art.draw(prop, 4, :color).text())
+  expect left.starts_with(prop_art.draw(prop, 1, style).text())
+  expect right.starts_with(prop_art.draw(prop, 4, style).text())
 }
 
 test "there's an answer box for each photo, from First on the left to Last on the right" {
@@ -138,7 +141,7 @@ const harmless_attributes: List<Text> = [
 test "nothing on the sheet lets an object show through a guest" {
   made = maker.make(each(Level.all), 1)
   paper = each(Paper.all)
-  whole = draw(made, 1, paper)
+  whole = draw(made, 1, paper, each(Style.all))
 
   // This one style is about the paper, and can't reach any element.
   page_style = "<style>@page \{ size: letter; margin: 0 }</style>"
@@ -157,22 +160,28 @@ test "nothing on the sheet lets an object show through a guest" {
 test "each sheet in a set is the single one, with just its number and a name line added" (
   seed: u64,
   paper: Paper,
+  style: Style,
 ) {
   entries = class_set.make(:mixed, 3, seed)
-  sheets = pages(draw_set(entries, paper))
+  sheets = pages(draw_set(entries, paper, style))
   expect sheets.size == 3
   for index, entry in entries {
-    additions = page.puzzle_number(index + 1).text() + name_line().text()
+    additions = page.puzzle_number(index + 1).text() + name_line(style).text()
     expect texts(additions) == ["Puzzle {index + 1}", "Name:"]
     (before, some(after)) = sheets[index].cut_text(additions) else panic("nothing was added")
-    expect before + after == draw(maker.make(Level.all[index], entry.seed), entry.seed, paper)
+    expect before + after
+      == draw(maker.make(Level.all[index], entry.seed), entry.seed, paper, style)
   }
 }
 
 // Any more than this could hold an answer, need another file, or make a guest see-through.
 test "the sheets' file has nothing else but a title and the pages' layout" {
   (paper, size) = each((Paper.a4, "A4"), (Paper.letter, "letter"))
-  var rest = draw_set(class_set.make(:easy, 2, 1), paper)
+  (style, on_screen) = each(
+    (Style.color, "body \{ background: #ddd } body > svg \{ margin: 4mm auto }"),
+    (Style.outline, "body > svg \{ margin: 4mm auto; outline: 1px solid #000 }"),
+  )
+  var rest = draw_set(class_set.make(:easy, 2, 1), paper, style)
   for svg in pages(rest) { rest = rest.replace(svg.trim(), "") }
 
   expect rest.lines() == [
@@ -185,11 +194,22 @@ test "the sheets' file has nothing else but a title and the pages' layout" {
     "body \{ margin: 0 }",
     "body > svg \{ display: block }",
     "body > svg + svg \{ break-before: page }",
-    "@media screen \{ body \{ background: #ddd } body > svg \{ margin: 4mm auto } }",
+    "@media screen \{ {on_screen} }",
     "</style>",
     "<body>",
     "",
     "</body>",
     "</html>",
   ]
+}
+
+test "in outline, a sheet is black and white, with the same words and things in the same places" (
+  level: Level,
+  seed: u64,
+  paper: Paper,
+) {
+  made = maker.make(level, seed)
+  svg = draw(made, seed, paper, :outline)
+  expect not_black_or_white(svg) == [] and text_colors(svg) == ["#000"]
+  expect placing(svg) == placing(draw(made, seed, paper, :color))
 }

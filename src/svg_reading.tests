@@ -43,6 +43,35 @@ pub fn not_black_or_white(svg: Str) -> List<Text> {
 expect not_black_or_white("<g fill='#fff'><path d='M0 0' stroke='red' opacity='0.4'/></g>")
   == ["stroke=red", "opacity=0.4"]
 
+// The colors that the lettering is in, each of them once.
+pub fn text_colors(svg: Str) -> List<Text> {
+  var colors = List<Text>(), open = List<Text>()
+  for rest in svg.split('<').list()[1..] {
+    tag = rest.cut('>').0
+    if tag.starts_with("/") { _ = open.pop() } else if not tag.ends_with("/") { open.push(tag) }
+    if tag.starts_with("text ") {
+      painter = open.last_where(outer => outer.contains(" fill='")) else panic("it has no color")
+      colors.push_unique(between(painter, " fill='", "'"))
+    }
+  }
+
+  colors
+}
+
+// The words, and each tag that places a word, a picture or a group of shapes, without its paint.
+pub fn placing(svg: Str) -> List<Text> {
+  svg.split('<')
+    .filter(
+      rest => rest.starts_with("text ") or rest.starts_with("svg ") or rest.contains(" transform=")
+    )
+    .map(rest => without_fill(rest.trim()))
+}
+
+fn without_fill(tag: Str) -> Text {
+  (before, some(rest)) = tag.cut_text(" fill='") else return tag
+  before + (rest.cut('\'').1 else panic("the quote isn't closed"))
+}
+
 // The `x` of the element in which `marker` first appears.
 pub fn x_at(svg: Str, marker: Str) -> Int {
   (before, some(_)) = svg.cut_text(marker) else panic("the marker is missing")
