@@ -3,6 +3,7 @@
 import markup
 import ./camera
 import ./class_set { Entry }
+import ./coloring { Style }
 import ./marking_list
 import ./page { Paper }
 import ./picture
@@ -13,31 +14,31 @@ const link_colors: List<Text> = [
   "#d0142c", "#1160c4", "#0d7d3b", "#8a2bb8", "#c25400", "#00747f", "#c2187a",
 ]
 
-pub fn draw(made: Puzzle, seed: u64, paper: Paper = :a4) -> Text uses nothing {
-  page.svg_file(draw_page(made, seed, paper, ""))
+pub fn draw(made: Puzzle, seed: u64, paper: Paper = :a4, style: Style = :color) -> Text
+    uses nothing {
+  page.svg_file(draw_page(made, seed, paper, style, ""))
 }
 
 // The marking list, and then each puzzle's key.
-pub fn draw_set(entries: [Entry], paper: Paper) -> Text uses nothing {
+pub fn draw_set(entries: [Entry], paper: Paper, style: Style) -> Text uses nothing {
   keys = entries.map(
-    entry => draw_page(entry.puzzle, entry.seed, paper, page.puzzle_number(entry.number))
+    entry => draw_page(entry.puzzle, entry.seed, paper, style, page.puzzle_number(entry.number))
   )
-  page.html_file("Answers", paper, :color, marking_list.draw(entries, paper) + keys)
+  page.html_file("Answers", paper, style, marking_list.draw(entries, paper, style) + keys)
 }
 
-fn draw_page(made: Puzzle, seed: u64, paper: Paper, additions: Html) -> Html {
+fn draw_page(made: Puzzle, seed: u64, paper: Paper, style: Style, additions: Html) -> Html {
   count = made.photos.size
   var parts = List<Html>()
   for index, slot in page.slots(count, 114, 1140, 34) {
     photo = made.photos[index]
-    parts.push(
-      page.print(made.props, photo, made.places[index], slot, 0.0, :color, circles(made, index))
-    )
-    if index + 1 < count { parts.push(caption(made, index + 1, slot)) }
+    marks = circles(made, index, style)
+    parts.push(page.print(made.props, photo, made.places[index], slot, 0.0, style, marks))
+    if index + 1 < count { parts.push(caption(made, index + 1, slot, style)) }
   }
 
   order = made.places.map(place => "{page.letter(place)}").join(" → ")
-  page.of_puzzle("The Snapshots in Order", made.level, seed, paper, :color, """
+  page.of_puzzle("The Snapshots in Order", made.level, seed, paper, style, """
     <text class='order' x='{page.center}' y='92' font-size='24' font-weight='bold'>{order}</text>
     <text x='{page.center}' y='114'>Each pair of circles with the same number shows why one photo comes before the next.</text>
     {parts}{additions}
@@ -45,7 +46,7 @@ fn draw_page(made: Puzzle, seed: u64, paper: Paper, additions: Html) -> Html {
 }
 
 // Circles the evidence that links a photo to the one before it, and to the one after it.
-fn circles(made: Puzzle, index: Size) -> Html {
+fn circles(made: Puzzle, index: Size, style: Style) -> Html {
   var rings = List<Html>(), numbers = List<Html>()
   for link in max(index, 1)..=min(index + 1, made.clues.size) {
     station = made.clues[link - 1]
@@ -57,10 +58,12 @@ fn circles(made: Puzzle, index: Size) -> Html {
     rings.push("""
       <g class='link link-{link}' fill='none'>
       <ellipse cx='{x}' cy='{y}' rx='{across + padding}' ry='{down + padding}' stroke='#fff' stroke-width='8'/>
-      <ellipse cx='{x}' cy='{y}' rx='{across + padding}' ry='{down + padding}' stroke='{link_colors[link - 1]}' stroke-width='4.5'/></g>
+      <ellipse cx='{x}' cy='{y}' rx='{across + padding}' ry='{down + padding}' stroke='{style.stroke(link_colors[link - 1])}' stroke-width='4.5'/></g>
       """)
     number_x = if leads_on { x + across - 14 } else { x - across + 14 }
-    numbers.push("<g transform='translate({number_x} {y - down + 4}) scale(1.5)'>{badge(link)}</g>")
+    numbers.push(
+      "<g transform='translate({number_x} {y - down + 4}) scale(1.5)'>{badge(link, style)}</g>"
+    )
   }
 
   picture.over_room(made.photos[index].view.frame, "{rings}{numbers}")
@@ -79,16 +82,21 @@ table oval_around(prop: Prop) -> Oval {
   :presents => Oval { y: 240, across: 60, down: 66 }
 }
 
-fn badge(link: Int) -> Html {
+fn badge(link: Int, style: Style) -> Html {
+  (disc, rim, number) = match style {
+    :color => (link_colors[link - 1][..], "#fff", "#fff")
+    :outline => ("#fff", "#000", "#000")
+  }
+
   """
-    <circle class='badge' r='10' fill='{link_colors[link - 1]}' stroke='#fff' stroke-width='1.5'/>
-    <text y='5' font-family='Helvetica, Liberation Sans, sans-serif' font-size='14' font-weight='bold' fill='#fff'>{link}</text>
+    <circle class='badge' r='10' fill='{disc}' stroke='{rim}' stroke-width='1.5'/>
+    <text y='5' font-family='Helvetica, Liberation Sans, sans-serif' font-size='14' font-weight='bold' fill='{number}'>{link}</text>
     """
 }
 
-fn caption(made: Puzzle, link: Int, under: page.Slot) -> Html {
+fn caption(made: Puzzle, link: Int, under: page.Slot, style: Style) -> Html {
   """
-    <g transform='translate({under.x - 160} {(under.bottom() + 17.0).to_fixed(1)})'>{badge(link)}
+    <g transform='translate({under.x - 160} {(under.bottom() + 17.0).to_fixed(1)})'>{badge(link, style)}
     <text class='reason' x='16' y='5' font-size='14' text-anchor='start'>{reason(made, link)}</text></g>
     """
 }

@@ -1,18 +1,19 @@
 import ./maker
 import ./puzzle { Level }
-import ./svg_reading { letters_on_paper, pages, texts }
+import ./svg_reading { letters_on_paper, not_black_or_white, pages, placing, text_colors, texts }
 
 test "the key has the photos in order, with a circle for each of their links" (
   level: Level,
   seed: u64,
+  style: Style,
 ) {
   made = maker.make(level, seed)
-  svg = draw(made, seed)
+  svg = draw(made, seed, style: style)
   prints = svg.split_text("class='print'").list()[1..]
   expect prints.size == level.photo_count
   for index, print in prints {
     expect print.contains(
-      picture.draw(made.props, made.photos[index], made.places[index], :color).text()
+      picture.draw(made.props, made.photos[index], made.places[index], style).text()
     )
     links = print.split_text("class='link ").list()[1..]
     expect links.size == if index == 0 or index == prints.size - 1 { 1 } else { 2 }
@@ -84,13 +85,26 @@ fn expected_reason(made: Puzzle, index: Size, letters: [Text]) -> Text {
 test "a set's keys follow its list, and each is the single one with just its number added" (
   seed: u64,
   paper: Paper,
+  style: Style,
 ) {
   entries = class_set.make(:mixed, 3, seed)
-  drawn = pages(draw_set(entries, paper))
-  expect drawn.size == 4 and drawn[0] == page.svg_file(marking_list.draw(entries, paper)[0])
+  drawn = pages(draw_set(entries, paper, style))
+  expect drawn.size == 4 and drawn[0] == page.svg_file(marking_list.draw(entries, paper, style)[0])
   for index, entry in entries {
     number = page.puzzle_number(index + 1).into_text()
     (before, some(after)) = drawn[index + 1].cut_text(number) else panic("it has no number")
-    expect before + after == draw(maker.make(Level.all[index], entry.seed), entry.seed, paper)
+    expect before + after
+      == draw(maker.make(Level.all[index], entry.seed), entry.seed, paper, style)
   }
+}
+
+test "in outline, a key is black and white, with the same words and things in the same places" (
+  level: Level,
+  seed: u64,
+  paper: Paper,
+) {
+  made = maker.make(level, seed)
+  svg = draw(made, seed, paper, :outline)
+  expect not_black_or_white(svg) == [] and text_colors(svg) == ["#000"]
+  expect placing(svg) == placing(draw(made, seed, paper, :color))
 }

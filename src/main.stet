@@ -88,7 +88,11 @@ fn run_set(options: Options, count: Count, paper: Paper) {
     return
   }
 
-  save(options, () => sheet.draw_set(entries, paper, :color), () => key.draw_set(entries, paper))
+  save(
+    options,
+    () => sheet.draw_set(entries, paper, :color),
+    () => key.draw_set(entries, paper, :color),
+  )
 }
 
 fn run(options: Options) {

@@ -1,6 +1,7 @@
 // A set's answers, with a row for each puzzle.
 import markup
 import ./class_set { Entry }
+import ./coloring { Style }
 import ./page { Paper }
 
 const rows_per_page = 40
@@ -17,24 +18,24 @@ pub fn as_text(entries: [Entry]) -> Text {
   entries.map(entry => cells(entry).join(" ") + "\n").join("")
 }
 
-pub fn draw(entries: [Entry], paper: Paper) -> List<Html> {
-  entries.chunks(rows_per_page).map(on_page => draw_page(on_page, paper))
+pub fn draw(entries: [Entry], paper: Paper, style: Style) -> List<Html> {
+  entries.chunks(rows_per_page).map(on_page => draw_page(on_page, paper, style))
 }
 
-fn draw_page(entries: [Entry], paper: Paper) -> Html {
+fn draw_page(entries: [Entry], paper: Paper, style: Style) -> Html {
   var rows = List<Html>()
   for i, entry in entries {
     y = 144 + 26 * i
 
-    // Every other row is shaded, to lead the eye across.
-    if i % 2 == 1 {
+    // In color, every other row is shaded, to lead the eye across.
+    if style == :color and i % 2 == 1 {
       rows.push("<rect x='120' y='{y - 19}' width='600' height='26' fill='#f7f1e6'/>")
     }
 
     rows.push(draw_row(cells(entry), y))
   }
 
-  page.headed("Answers", paper, :color, """
+  page.headed("Answers", paper, style, """
     <g font-size='18'>
     <g font-weight='bold'>{draw_row(["Puzzle", "Level", "Seed", "Answer"], 110)}</g>
     <rect x='120' y='120' width='600' height='1.5'/>

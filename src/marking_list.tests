@@ -1,7 +1,8 @@
-import ./svg_reading { texts }
+import ./svg_reading { not_black_or_white, placing, text_colors, texts }
 
 test "a row gives a puzzle's number, level, seed and answer" {
-  [svg] = draw(class_set.make(:mixed, 3, 20), each(Paper.all)) else panic("it takes one page")
+  [svg] = draw(class_set.make(:mixed, 3, 20), each(Paper.all), each(Style.all))
+    else panic("it takes one page")
   expect texts(svg.text()) == [
     "Answers",
     "Puzzle", "Level", "Seed", "Answer",
@@ -21,8 +22,21 @@ test "the list has forty rows to a page, in order, and no empty page" {
     (100, [40, 40, 20]),
   )
   entries = class_set.make(:easy, class_set.Count(count), 1)
-  pages = draw(entries, :a4).map(svg => texts(svg.text()))
+  pages = draw(entries, :a4, each(Style.all)).map(svg => texts(svg.text()))
   expect pages.all(words => words[..5] == ["Answers", "Puzzle", "Level", "Seed", "Answer"])
   expect pages.map(words => words[5..].size / 4) == rows_on_pages
   expect pages.flat_map(words => copy words[5..]) == entries.flat_map(entry => cells(entry))
+}
+
+test "in outline, the list is black and white, with its words in the same places" {
+  entries = class_set.make(:easy, 41, 1)
+  paper = each(Paper.all)
+  in_color = draw(entries, paper, :color)
+  for i, svg in draw(entries, paper, :outline) {
+    expect not_black_or_white(svg.text()) == [] and text_colors(svg.text()) == ["#000"]
+    expect placing(svg.text()) == placing(in_color[i].text())
+
+    // These are the paper, and the line below the headings.
+    expect svg.text().count("<rect") == 2
+  }
 }
