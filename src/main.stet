@@ -2,6 +2,7 @@
 import cli
 import io
 import ./class_set { Count, Difficulty }
+import ./coloring { Style }
 import ./key
 import ./maker
 import ./marking_list
@@ -15,13 +16,15 @@ data Options {
   out: cli.File?,               // save the sheet here instead of printing it
   key: cli.File?,               // save the answer key here
   paper: Paper?,                // the size of the pages (default: a4)
+  outline: Bool,                // draw black lines on white, with no color or gray
   count: Count?,                // make a set of this many puzzles, as HTML
   list: Bool,                   // print just the set's answers, as text
 }
   where level != :mixed or count is not none, "--level mixed is only for sets, so it needs --count",
     not list or count is not none, "--list is only for sets, so it needs --count",
     not list or (out is none and key is none and paper is none),
-    "--list draws nothing, so it can't go with --out, --key or --paper"
+    "--list draws nothing, so it can't go with --out, --key or --paper",
+    not (list and outline), "--list draws nothing, so it can't go with --outline"
 
 Options is cli.Cli {
   level as "-l --level",
@@ -55,7 +58,7 @@ fn save(options: Options, draw_sheet: fn() -> Text, draw_key: fn() -> Text) {
 // A random seed is kept short, since people copy it from the foot of the sheet.
 fn choose_seed(options: Options) -> u64 { options.seed else u64(Random.below(1_000_000)) }
 
-fn run_single(options: Options, paper: Paper) {
+fn run_single(options: Options, paper: Paper, style: Style) {
   // Both pages are of the one puzzle that was asked for, and are given the seed that made it.
   claim maker.make.calls.size <= 1
   claim before maker.make(level, seed) {
@@ -68,18 +71,22 @@ fn run_single(options: Options, paper: Paper) {
   level = options.level.level else panic("only a set can be mixed")
   seed = choose_seed(options)
   made = maker.make(level, seed)
-  save(options, () => sheet.draw(made, seed, paper), () => key.draw(made, seed, paper))
+  save(
+    options,
+    () => sheet.draw(made, seed, paper, style),
+    () => key.draw(made, seed, paper, style),
+  )
 }
 
-fn run_set(options: Options, count: Count, paper: Paper) {
+fn run_set(options: Options, count: Count, paper: Paper, style: Style) {
   // The sheets, the keys and the list are all of the one set that was asked for.
   claim class_set.make.calls.size <= 1
   claim before class_set.make(difficulty, size, seed) {
     difficulty == options.level and size == count and (options.seed is none or options.seed == seed)
   }
 
-  claim before sheet.draw_set(drawn, _) { class_set.make returned drawn }
-  claim before key.draw_set(drawn, _) { class_set.make returned drawn }
+  claim before sheet.draw_set(drawn, _, _) { class_set.make returned drawn }
+  claim before key.draw_set(drawn, _, _) { class_set.make returned drawn }
   claim before marking_list.as_text(listed) { class_set.make returned listed }
 
   entries = class_set.make(options.level, count, choose_seed(options))
@@ -90,22 +97,23 @@ fn run_set(options: Options, count: Count, paper: Paper) {
 
   save(
     options,
-    () => sheet.draw_set(entries, paper, :color),
-    () => key.draw_set(entries, paper, :color),
+    () => sheet.draw_set(entries, paper, style),
+    () => key.draw_set(entries, paper, style),
   )
 }
 
 fn run(options: Options) {
   // Without --count, no seed is passed over, since only one is tried.
   claim if options.count is none { maker.make.calls.size <= 1 }
-  claim before run_single(given, _) { options.count is none and identical(given, options) }
-  claim before run_set(given, count, _) { options.count == count and identical(given, options) }
+  claim before run_single(given, _, _) { options.count is none and identical(given, options) }
+  claim before run_set(given, count, _, _) { options.count == count and identical(given, options) }
 
   paper = options.paper else :a4
+  style: Style = if options.outline { :outline } else { :color }
   if options.count is some(count) {
-    run_set(options, count, paper)
+    run_set(options, count, paper, style)
   } else {
-    run_single(options, paper)
+    run_single(options, paper, style)
   }
 }
 

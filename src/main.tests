@@ -2,7 +2,7 @@
 import crc
 import server/scenarios { CommandResult, read_file, run_command, write_file }
 import ./puzzle { Level }
-import ./svg_reading { letters_on_paper, pages, texts }
+import ./svg_reading { letters_on_paper, not_black_or_white, pages, placing, texts }
 
 fn with_tool(scene: fn()) { scenarios.run(main, autostart: false, scene) }
 
@@ -145,8 +145,9 @@ test "A4 is the default, and its pages stay byte for byte as they are" with scen
 }
 
 // These checksums were taken before there were outlines.
-test "Letter pages and sets in color stay byte for byte as they are" with scenarios {
+test "without --outline, pages and sets stay byte for byte as they are" with scenarios {
   (options, checksum) = each<(Text, u32)>(
+    ("--level easy --seed 158", 3320218900),
     ("--level hard --seed 77 --paper letter", 3629203257),
     ("--level mixed --seed 1 --count 12", 1942610441),
     ("--level mixed --seed 100 --count 12 --paper letter", 656364876),
@@ -195,6 +196,8 @@ table Refused  | arguments: Str                          | reason: Str {
   list_key     | "--count 2 --list -k key"               | "--list draws nothing, so it can't go with --out, --key or --paper"
   list_a4      | "--count 2 --list --paper a4"           | "--list draws nothing, so it can't go with --out, --key or --paper"
   list_letter  | "--count 2 --list --paper letter"       | "--list draws nothing, so it can't go with --out, --key or --paper"
+  list_outline | "--level easy --seed 1 --count 3 --list --outline" | "--list draws nothing, so it can't go with --outline"
+  outline_yes  | "--outline=yes -o out -k key"           | "--outline doesn't take a value"
 }
 
 test "a wrong choice exits with 2, says why and writes nothing" with scenarios {
@@ -297,4 +300,75 @@ test "--list prints a line for each puzzle" with scenarios {
       "4 hard 1 CBDAEFGH",
     ])
   })
+}
+
+fn is_black_and_white(svg: Str) -> Bool { not_black_or_white(svg).is_empty() }
+
+test "--outline draws a single puzzle in black and white, on either paper" with scenarios {
+  (options, size, answer) = each<(Text, Text, Text)>(
+    ("--level easy --seed 158 --outline", " width='210mm' height='297mm' ", "A → E → B → D → C"),
+    (
+      "--outline --seed 751 --paper letter",
+      " width='8.5in' height='11in' ",
+      "F → A → E → D → C → B",
+    ),
+  )
+  with_tool(() => {
+    expect run_command("{options} --out sheet.svg --key key.svg") == CommandResult {}
+    for svg in [saved("sheet.svg"), saved("key.svg")] {
+      expect svg.contains(size) and is_black_and_white(svg)
+    }
+
+    expect texts(saved("key.svg"))[1] == answer
+  })
+}
+
+test "--outline draws a set's sheets, list and keys in black and white" with scenarios {
+  with_tool(() => {
+    expect run_command(
+      "--level easy --seed 2786 --count 1 --outline --out class.html --key keys.html"
+    ) == CommandResult {}
+    [sheet_svg] = pages(saved("class.html")) else panic("there's one sheet")
+    [list_svg, key_svg] = pages(saved("keys.html")) else panic("there's a list and one key")
+    expect [sheet_svg, list_svg, key_svg].all(svg => is_black_and_white(svg))
+    expect texts(sheet_svg).last_items(3) == ["Puzzle 1", "Name:", "Level: easy. Seed: 2786."]
+    expect texts(list_svg)[5..] == ["1", "easy", "2786", "EADBC"]
+    expect letters_on_paper(key_svg) == "EADBC"
+
+    // There's no gray around the pages either.
+    for html in [saved("class.html"), saved("keys.html")] {
+      expect html.split('#')
+        .list()[1..]
+        .all(rest => rest.starts_with("000") or rest.starts_with("fff'"))
+    }
+  })
+}
+
+// From seed 1, an easy set passes over 4 and 9.
+test "--outline changes no puzzle, seed, word or place" with scenarios {
+  options = "--level {each(Difficulty.all).name} --seed 1 --count 9 --paper {each(Paper.all).name}"
+  with_tool(() => {
+    expect run_command("{options} -o sheets -k keys") == CommandResult {}
+    expect run_command("{options} -o plain_sheets -k plain_keys --outline") == CommandResult {}
+    for name in ["sheets", "keys"] {
+      expect placing(saved("plain_{name}")) == placing(saved(name))
+      expect pages(saved("plain_{name}")).all(svg => is_black_and_white(svg))
+    }
+  })
+}
+
+test "with --outline, the key still isn't saved over the sheet" with scenarios {
+  with_tool(() => {
+    expect run_command("--level easy --seed 158 --outline --out page.svg --key page.svg")
+      == CommandResult {
+        exit_code: 2,
+        stderr: "snapshots: the key wasn't saved, since --key names the sheet's file\n",
+      }
+
+    expect saved("page.svg") == sheet.draw(maker.make(:easy, 158), 158, :a4, :outline)
+  })
+}
+
+test "--help tells of --outline" with scenarios {
+  with_tool(() => { expect run_command("--help").stdout.contains("--outline ") })
 }
