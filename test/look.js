@@ -1,5 +1,5 @@
 // Runs in the browser for solve.py. It shows each <template>'s page in turn, and reports what's
-// really on top at each point, without knowing the program's geometry.
+// really on top at each point, without knowing the program's geometry. solve.py sets IS_OUTLINED.
 
 function samplePoints(element, steps) {
   const box = element.getBoundingClientRect();
@@ -71,7 +71,14 @@ function propsInside(ring, props) {
 const numberOn = (badge) =>
   isOnTop(badge.nextElementSibling, middleOf(badge)) ? badge.nextElementSibling.textContent : null;
 
-// A reader matches a number to a ring by its color, and by its touching the ring.
+// Whether a ring's line runs under some part of a badge.
+function touches(ring, badge) {
+  const toBadge = badge.getScreenCTM().inverse().multiply(ring.getScreenCTM());
+  return pointsAlong(ring, 200).some((point) => badge.isPointInFill(point.matrixTransform(toBadge)));
+}
+
+// A reader matches a number to a ring by its color, and by its touching the ring. In outlines,
+// there's only the touch to go by.
 function lookAtRing(ring, print, props) {
   const area = ring.getBoundingClientRect();
   const isOnRing = (badge) => {
@@ -79,7 +86,8 @@ function lookAtRing(ring, print, props) {
     return area.left < x && x < area.right && area.top < y && y < area.bottom;
   };
   const color = getComputedStyle(ring).stroke;
-  const badges = all(".badge", print).filter((badge) => isOnRing(badge) && getComputedStyle(badge).fill === color);
+  const isMatch = (badge) => (IS_OUTLINED ? touches(ring, badge) : isOnRing(badge) && getComputedStyle(badge).fill === color);
+  const badges = all(".badge", print).filter(isMatch);
   return { numbers: badges.map(numberOn), props: propsInside(ring, props) };
 }
 
@@ -172,11 +180,13 @@ const pages = all("template").map((template) => {
   const page = document.body.firstElementChild;
   const shown = all(".prop").filter(isGlimpsed);
   const hidden = all(".prop").filter((prop) => !shown.includes(prop));
+  const things = [...shown, ...all(".legend")].flatMap(countables);
   return {
     paper: areaOf(page),
     stretch: page.getScreenCTM().a / page.getScreenCTM().d,
     foot: lowest.textContent,
-    comparePaint: startPainting(page, hidden, [...shown, ...all(".legend")].flatMap(countables)),
+    comparePaint: startPainting(page, hidden, things),
+    lookAtOutlines: IS_OUTLINED ? startOutlines(page, things) : () => null,
     lookAtMarks: startMarks(page, all("text"), all(".link > :last-child, .box, .arrow, path.name")),
     ...lookAtAdditions(),
     ...lookAtContents(),
@@ -185,6 +195,6 @@ const pages = all("template").map((template) => {
 
 // The page isn't loaded until all of paint.js's pictures are.
 window.onload = () => {
-  const seen = pages.map((page) => ({ ...page, ...page.lookAtMarks(), paint: page.comparePaint() }));
+  const seen = pages.map((page) => ({ ...page, ...page.lookAtMarks(), paint: page.comparePaint(), outlines: page.lookAtOutlines() }));
   document.body.textContent = JSON.stringify(seen);
 };

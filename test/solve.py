@@ -18,6 +18,10 @@ ANSWERS = {
     ("easy", 19): "DACBE", ("easy", 110): "BADCE", ("easy", 63): "ECDAB",
     ("medium", 1): "CEBDAF", ("hard", 77): "GFACBEHD",
 }
+OUTLINED = [
+    ("easy", 158, "a4"), ("easy", 8, "letter"), ("medium", 751, "letter"), ("hard", 77, "letter"),
+    *(("hard", seed, "a4") for seed in range(4)),
+]
 PUZZLES = sorted({(level, seed) for level in ["easy", "medium", "hard"] for seed in range(8)} | set(ANSWERS))
 PAPERS = {"a4": (210, 297), "letter": (215.9, 279.4)}  # in millimeters
 
@@ -34,24 +38,25 @@ WORDS = {
 }
 
 
-def make_pages(level, seed, paper):
-    sheet, key = f"{level}-sheet.svg", f"{level}-key.svg"
+def make_pages(name, options, level, seed, paper):
+    sheet, key = f"{name}-sheet.svg", f"{name}-key.svg"
     arguments = ["--level", level, "--seed", str(seed), "--paper", paper, "--out", sheet, "--key", key]
-    subprocess.run([os.environ["PROGRAM"], *arguments], check=True)
+    subprocess.run([os.environ["PROGRAM"], *arguments, *options], check=True)
     pages = [Path(name).read_text(encoding="utf-8") for name in [sheet, key]]
     for page in pages:
         ElementTree.fromstring(page)  # A viewer shows nothing of a file that isn't well formed.
     return pages
 
 
-def look_at(name, pages):
+def look_at(name, options, pages):
     templates = "".join(f"<template>{page}</template>" for page in pages)
-    script = "".join(Path(__file__).with_name(name).read_text() for name in ["paint.js", "marks.js", "look.js"])
+    script = f"const IS_OUTLINED = {json.dumps('--outline' in options)};"
+    script += "".join(Path(__file__).with_name(name).read_text() for name in ["paint.js", "marks.js", "outlines.js", "look.js"])
     page = Path(f"{name}.html").resolve()
     page.write_text(f"<meta charset=utf-8><body>{templates}<script>{script}</script>", encoding="utf-8")
-    options = ["--headless", "--no-sandbox", "--window-size=900,1400", f"--user-data-dir={name}"]
+    flags = ["--headless", "--no-sandbox", "--window-size=900,1400", f"--user-data-dir={name}"]
     dom = subprocess.run(
-        ["chromium", *options, "--dump-dom", page.as_uri()], check=True, capture_output=True, timeout=300
+        ["chromium", *flags, "--dump-dom", page.as_uri()], check=True, capture_output=True, timeout=300
     ).stdout.decode()
     return json.loads(html.unescape(dom.split("<body>")[1].split("</body>")[0]))
 
@@ -151,12 +156,28 @@ def check_instructions(sheet, props):
     assert sheet["arrowsPointRight"] == [True] * (len(props) + photo_count - 1), "an arrow points back"
 
 
-def check_paint(paint, thing_count):
+def check_ink(outlines):
+    """Smoothing turns the very edge of a line gray, but there mustn't be a patch of gray, or much black."""
+    assert outlines["colored"] == 0, f"{outlines['colored']} pixels are in color"
+    assert outlines["largestGray"] < 0.25, f"there's a gray patch of {outlines['largestGray']:.2f} mm"
+    assert outlines["largestBlack"] < 2, f"there's a black patch of {outlines['largestBlack']:.1f} mm"
+    assert outlines["shareBlack"] < 0.1, f"{outlines['shareBlack']:.0%} of the page is black"
+
+
+def check_paint(page, thing_count):
     """A hidden object has to leave no trace, and each thing that's counted has to be plain to see."""
+    paint, outlines = page["paint"], page["outlines"]
     assert paint["fromHidden"] == 0, f"hidden objects show in {paint['fromHidden']} pixels"
     shares = paint["sharesPainted"]
     assert len(shares) == thing_count
-    assert min(shares) > 0.25, f"a thing to count stands out in only {min(shares):.0%} of its area"
+    if not outlines:
+        assert min(shares) > 0.25, f"a thing to count stands out in only {min(shares):.0%} of its area"
+        return
+
+    check_ink(outlines)
+    for thing in outlines["things"]:
+        assert thing["shareEdged"] > 0.85, f"a thing to count has a line around only {thing['shareEdged']:.0%} of it"
+        assert thing["shareBlank"] > 0.5, f"a thing to count is only {thing['shareBlank']:.0%} white"
 
 
 def check_texts(texts, paper):
@@ -197,9 +218,13 @@ def check_additions(sheet, key, number):
         assert label["right"] <= line["left"] and gap(label, line) < 3, "the line doesn't follow its label"
 
 
-def circled(photo, link):
+def circled(photo, link, is_outlined):
     """Returns the object in the ring that carries this link's number."""
     found = [ring["props"] for ring in photo["rings"] if ring["numbers"] == [str(link)]]
+    if is_outlined:
+        # Two rings around the same object pass under both of their numbers, which misleads nobody.
+        found = list({tuple(ring["props"]) for ring in photo["rings"] if str(link) in ring["numbers"]})
+
     assert [len(props) for props in found] == [1], f"{photo['letter']} has {photo['rings']} for link {link}"
     return found[0][0]
 
@@ -231,8 +256,8 @@ def check(level, seed, paper, sheet, key, number=None):
         counts[photo["letter"]] = {name: prop["count"] for name, prop in in_view.items()}
 
     in_photos = sum(sum(seen.values()) for seen in counts.values())
-    check_paint(sheet["paint"], in_photos + sum(sum(entry["counts"]) for entry in sheet["legend"]))
-    check_paint(key["paint"], in_photos)
+    check_paint(sheet, in_photos + sum(sum(entry["counts"]) for entry in sheet["legend"]))
+    check_paint(key, in_photos)
     props = list(sheet["prints"][0]["props"])
     check_instructions(sheet, props)
     check_lines(sheet["lines"], box=len(answer), arrow=len(props) + len(answer) - 1, name=1 if number else 0)
@@ -258,7 +283,7 @@ def check(level, seed, paper, sheet, key, number=None):
     assert sum(len(photo["rings"]) for photo in key["prints"]) == 2 * len(key["reasons"])
     for link, reason in enumerate(key["reasons"], 1):
         first, second = answer[link - 1 : link + 1]
-        prop, again = (circled(photo, link) for photo in key["prints"][link - 1 : link + 1])
+        prop, again = (circled(photo, link, bool(key["outlines"])) for photo in key["prints"][link - 1 : link + 1])
         assert prop == again and is_earlier(prop, counts[first], counts[second]), f"link {link} proves nothing"
         ending = f"{WORDS[prop]}: {counts[first][prop]} in {first}, then {counts[second][prop]} in {second}."
         assert reason["words"].endswith(ending), f"{reason['words']!r} should end with {ending!r}"
@@ -271,33 +296,39 @@ def check_list(page, paper, lines):
     check_texts(page["texts"], paper)
     words = [text["words"] for text in in_reading_order(page["texts"], paper)]
     assert words == " ".join(["Answers Puzzle Level Seed Answer", *lines]).split(), words
+    if page["outlines"]:
+        check_ink(page["outlines"])
 
 
-def solve_singles(level):
+def solve_level(level):
     puzzles = [(*puzzle, "a4") for puzzle in PUZZLES] + [(*puzzle, "letter") for puzzle in ANSWERS]
-    puzzles = [puzzle for puzzle in puzzles if puzzle[0] == level]
-    seen = look_at(level, [page for puzzle in puzzles for page in make_pages(*puzzle)])
+    return solve_singles(level, [puzzle for puzzle in puzzles if puzzle[0] == level])
+
+
+def solve_singles(name, puzzles, *options):
+    seen = look_at(name, options, [page for puzzle in puzzles for page in make_pages(name, options, *puzzle)])
     counted = set()
     for puzzle, sheet, key in zip(puzzles, seen[::2], seen[1::2], strict=True):
-        print(*puzzle, file=sys.stderr)
+        print(*puzzle, *options, file=sys.stderr)
         counted |= check(*puzzle, sheet, key)
     return counted
 
 
-def solve_set(paper):
+def solve_set(paper, *options):
     """Looks at a full page of the list, and a puzzle of each level, with the longest numbers and seeds."""
     command = [os.environ["PROGRAM"], "--level", "mixed", "--count", "100", "--seed", "18446744073709550000"]
     lines = subprocess.run([*command, "--list"], check=True, capture_output=True, text=True).stdout.splitlines()
-    files = [Path(f"{name}-{paper}.html") for name in ["class", "keys"]]
-    subprocess.run([*command, "--paper", paper, "--out", files[0], "--key", files[1]], check=True)
+    name = "".join([paper, *options])
+    files = [Path(f"{kind}-{name}.html") for kind in ["class", "keys"]]
+    subprocess.run([*command, *options, "--paper", paper, "--out", files[0], "--key", files[1]], check=True)
     sheets, keys = (re.findall(r"<svg xmlns.*?</svg>(?=<svg xmlns|\n</body>)", file.read_text(encoding="utf-8"), re.S) for file in files)
 
     numbers = [1, 35, 100]
     pairs = [page for number in numbers for page in [sheets[number - 1], keys[3 + number - 1]]]
-    list_page, *seen = look_at(paper, [keys[1], *pairs])
+    list_page, *seen = look_at(name, options, [keys[1], *pairs])
     check_list(list_page, paper, lines[40:80])
     for number, sheet, key in zip(numbers, seen[::2], seen[1::2], strict=True):
-        print(lines[number - 1], paper, file=sys.stderr)
+        print(lines[number - 1], paper, *options, file=sys.stderr)
         listed_number, level, seed, answer = lines[number - 1].split()
         assert listed_number == str(number) and key["order"] == " → ".join(answer), "the list doesn't match the key"
         check(level, seed, paper, sheet, key, number)
@@ -310,12 +341,16 @@ def main():
 
     # Painting is slow, so each level and each set has a browser of its own.
     with ThreadPoolExecutor() as pool:
-        singles, sets = pool.map(solve_singles, ["easy", "medium", "hard"]), pool.map(solve_set, PAPERS)
-        counted = set().union(*singles)
+        singles, sets = pool.map(solve_level, ["easy", "medium", "hard"]), pool.map(solve_set, PAPERS)
+        outlined = pool.submit(solve_singles, "outlined", OUTLINED, "--outline")
+        outlined_set = pool.submit(solve_set, "letter", "--outline")
+        in_color, in_outlines = set().union(*singles), outlined.result()
         list(sets)
+        outlined_set.result()
 
-    unseen = {(prop, count) for prop in WORDS for count in range(1, 7)} - counted
-    assert not unseen, f"these puzzles never show {sorted(unseen)}, so add some"
+    for counted in [in_color, in_outlines]:
+        unseen = {(prop, count) for prop in WORDS for count in range(1, 7)} - counted
+        assert not unseen, f"these puzzles never show {sorted(unseen)}, so add some"
 
 
 main()
