@@ -2,6 +2,7 @@
 """Has a browser print the built program's files with its default settings, and reads the PDFs.
 
 Each page has to fill exactly one side of its paper, and that side has to have just that page's words.
+In outlines, the printer mustn't be asked for any paint but black and white.
 On screen, a set's pages have to lie one below another.
 """
 import html
@@ -23,6 +24,9 @@ RUNS = [
     ("--level easy --seed 1 --count 30 --paper letter", "letter", 30, 31),
     ("--level mixed --seed 18446744073709551600 --count 41", "a4", 41, 43),
     ("--seed 1 --count 1", "a4", 1, 2),
+    ("--outline --seed 751 --paper letter", "letter", 1, 1),
+    ("--level easy --seed 2786 --count 1 --outline", "a4", 1, 2),
+    ("--level mixed --seed 1 --count 3 --paper letter --outline", "letter", 3, 4),
 ]
 
 MEASURE_PAGES = """<script>
@@ -88,6 +92,10 @@ class Pdf:
             words += "".join(characters[int(glyph, 16)] for glyph in re.findall(rb"....", glyphs))
         return words
 
+    def paints(self, side):
+        """The red, green and blue of each paint that's chosen for lines or for filling."""
+        return set(re.findall(rb"([\d.]+ [\d.]+ [\d.]+) (?:RG|rg)\b", self.stream(side, b"Contents")))
+
     def background(self, side):
         """The left, bottom, right and top of the first white rectangle, in points."""
         drawing, _, rest = self.stream(side, b"Contents").partition(b"1 1 1 RG 1 1 1 rg\n")
@@ -107,7 +115,7 @@ class Pdf:
         return [*corners[0], *corners[1]]
 
 
-def check(file, paper, side_count):
+def check(file, paper, side_count, is_outlined):
     pages = re.split("<svg xmlns=", file.read_text(encoding="utf-8"))[1:]
     pdf = Pdf(print_to_pdf(file))
     assert len(pdf.sides) == len(pages) == side_count, f"{file} has {len(pages)} pages on {len(pdf.sides)} sides"
@@ -119,6 +127,7 @@ def check(file, paper, side_count):
         assert math.dist(pdf.background(side), size) < 1, f"the page lies at {pdf.background(side)} on {where}"
         written = html.unescape("".join(re.findall("<text [^>]*>([^<]*)", page)))
         assert pdf.words(side) == written, f"{where} says {pdf.words(side)!r}"
+        assert (pdf.paints(side) == {b"0 0 0", b"1 1 1"}) == is_outlined, f"{where} is in {pdf.paints(side)}"
 
     if file.suffix == ".html":
         check_screen(file, side_count)
@@ -134,7 +143,8 @@ def main():
         kind = "html" if "--count" in options else "svg"
         sheets, keys = Path(f"sheets{i}.{kind}"), Path(f"keys{i}.{kind}")
         subprocess.run([os.environ["PROGRAM"], *options.split(), "--out", sheets, "--key", keys], check=True)
-        checks += [(sheets, paper, sheet_sides), (keys, paper, key_sides)]
+        is_outlined = "--outline" in options
+        checks += [(sheets, paper, sheet_sides, is_outlined), (keys, paper, key_sides, is_outlined)]
 
     with ThreadPoolExecutor(2) as pool:
         list(pool.map(check, *zip(*checks)))

@@ -21,6 +21,12 @@ cmp printed.html class.html
 [ "$(grep -c "class='print'" class.html)" = 800 ]
 [ "$(grep -c "<svg xmlns" keys.html)" = 103 ]
 
+# In outlines, it has as many pages, and no paint but black and white.
+"$PROGRAM" --level hard --seed 18446744073709551615 --count 100 --outline --out plain.html --key plain-keys.html
+[ "$(grep -c "class='print'" plain.html)" = 800 ]
+[ "$(grep -c "<svg xmlns" plain-keys.html)" = 103 ]
+[ "$(grep -oh '#[0-9a-f]*' plain.html plain-keys.html | sort -u | tr -d '\n')" = '#000#fff' ]
+
 # A set's keys don't replace its sheets either.
 status=0
 "$PROGRAM" --level hard --seed 18446744073709551615 --count 100 --key page.html > page.html || status=$?
