@@ -68,6 +68,9 @@ fn run_single(options: Options, paper: Paper, style: Style) {
   claim before sheet.draw(drawn, shown) { maker.make(seed: shown) returned drawn }
   claim before key.draw(drawn, shown) { maker.make(seed: shown) returned drawn }
 
+  claim before sheet.draw(_, _, _, used) { used == style }
+  claim before key.draw(_, _, _, used) { used == style }
+
   level = options.level.level else panic("only a set can be mixed")
   seed = choose_seed(options)
   made = maker.make(level, seed)
@@ -89,6 +92,9 @@ fn run_set(options: Options, count: Count, paper: Paper, style: Style) {
   claim before key.draw_set(drawn, _, _) { class_set.make returned drawn }
   claim before marking_list.as_text(listed) { class_set.make returned listed }
 
+  claim before sheet.draw_set(_, _, used) { used == style }
+  claim before key.draw_set(_, _, used) { used == style }
+
   entries = class_set.make(options.level, count, choose_seed(options))
   if options.list {
     io.write_stdout(marking_list.as_text(entries))
@@ -107,6 +113,10 @@ fn run(options: Options) {
   claim if options.count is none { maker.make.calls.size <= 1 }
   claim before run_single(given, _, _) { options.count is none and identical(given, options) }
   claim before run_set(given, count, _, _) { options.count == count and identical(given, options) }
+
+  // The pages are in outlines just when that was asked for.
+  claim before run_single(_, _, used) { (used == :outline) == options.outline }
+  claim before run_set(_, _, _, used) { (used == :outline) == options.outline }
 
   paper = options.paper else :a4
   style: Style = if options.outline { :outline } else { :color }
