@@ -38,7 +38,18 @@ and count, and the seed at the foot of puzzle 1. To get one puzzle again, give i
 without `--count`.
 
 `--list` prints a line such as `4 easy 5 DACEB` for each puzzle: its number, level, seed and answer.
-It can't go with `--out`, `--key` or `--paper`. It and `--level mixed` both need `--count`.
+It can't go with `--out`, `--key`, `--paper` or `--outline`. It and `--level mixed` both need
+`--count`.
+
+## In outlines, for a photocopier
+
+    tmp/main --outline --out sheet.svg --key key.svg
+    tmp/main --outline --level easy --count 30 --out class.html --key keys.html
+
+`--outline` draws the sheets, the keys and the marking list as black lines on white, with no color or
+gray, like pages of a coloring book. It works at every level and on either paper. The puzzles, the
+words and where things lie are the same as in color, so a key in color fits a sheet in outlines.
+Each measure of lemonade is a band with bubbles in it.
 
 ## What's proved, checked and tested
 
@@ -66,6 +77,10 @@ every point of a hidden one is. And a run without `--count` makes one puzzle, fr
 that were asked for, and draws both pages from that puzzle and seed. The compiler sees to it that
 making and drawing a puzzle or a set use no clock, file or other source of chance.
 
+It's proved that `--outline` has no say in the level, seed or count that puzzles are made from, and
+that the code which draws the sheets and keys is told to use outlines just when they're asked for.
+What it then draws is only tested.
+
 Of a set, it's **proved** (src/class_set.stet) that:
 
 - It has as many puzzles as were asked for, numbered from 1, and at the right levels.
@@ -92,6 +107,12 @@ partly hidden. No proof is about the SVG. The rest is **only tested**:
   circles and captions. It also compares pixels, to see that hidden objects leave no trace inside a
   picture, and that each counted thing, character, circle, answer box and arrow stands out. It's
   skipped if there's no Chromium, and then nothing checks that those can be seen.
+- That pages in outlines have no color or gray, have black lettering, and have their words and things
+  where they are in color. `stet test` reads their source for that. test/solve.py solves 11 puzzles in
+  outlines too. It looks for colored pixels and for patches of gray or black, and sees that each counted
+  thing has a line around it, and that each of the key's numbers touches its circle.
+  test/printing.py sees that the PDFs have no other paint. No real photocopier was tried.
+- That pages in color stay byte for byte as they were. The tests pin some single puzzles and sets.
 - That a set takes the first seed that it may, and so comes again from puzzle 1's. The tests compare
   it with a plain model.
 - That a set's sheet or key is the single one byte for byte, apart from its number and name line, and
