@@ -77,9 +77,9 @@ every point of a hidden one is. And a run without `--count` makes one puzzle, fr
 that were asked for, and draws both pages from that puzzle and seed. The compiler sees to it that
 making and drawing a puzzle or a set use no clock, file or other source of chance.
 
-It's proved that `--outline` has no say in the level, seed or count that puzzles are made from, and
-that the code which draws the sheets and keys is told to use outlines just when they're asked for.
-What it then draws is only tested.
+It's proved that puzzles are made from the level, seed and count that were asked for, with or without
+`--outline`, and that the code which draws the sheets and keys is told to use outlines just when
+they're asked for. What it then draws is only tested.
 
 Of a set, it's **proved** (src/class_set.stet) that:
 
