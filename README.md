@@ -72,29 +72,29 @@ counts what's in view, and takes each direction from the two counts in the legen
 - Each step of a change adds to the scarf or the painting, or takes from any other object, as the
   legend's counts do. A count is always from 1 to 6.
 
-It's also proved that no point of an object "in full view" is cropped or behind a guest, and that
-every point of a hidden one is. And a run without `--count` makes one puzzle, from the level and seed
-that were asked for, and draws both pages from that puzzle and seed. The compiler sees to it that
-making and drawing a puzzle or a set use no clock, file or other source of chance.
+It's also **proved** that:
 
-It's proved that puzzles are made from the level, seed and count that were asked for, with or without
-`--outline`, and that the code which draws the sheets and keys is told to use outlines just when
-they're asked for. What it then draws is only tested.
+- No point of an object "in full view" is cropped or behind a guest, and every point of a hidden one is.
+- The spots for the photos run from left to right, and then down.
+- Making and drawing a puzzle or a set use no clock, no file, and no chance but what the seed gives.
+- A run without `--count` makes one puzzle, from the level and seed that were asked for. It hands that
+  puzzle and seed to the code that draws the sheet and the key.
+- The drawing code is told to use outlines when `--outline` is given, and never otherwise.
 
-Of a set, it's **proved** (src/class_set.stet) that:
+Of a set, it's **proved** (src/class_set.stet and src/main.stet) that:
 
 - It has as many puzzles as were asked for, numbered from 1, and at the right levels.
-- Each is the puzzle that its level and seed give alone, so all of the above holds of it.
+- Each is the puzzle that its level and seed give alone, so it keeps all of a puzzle's rules.
 - No two have the same answer, and none is solved by moving one photo.
-- A run makes one set, and hands that same set to the code that draws the sheets, the keys and the
-  list. What that code puts on each page is only tested.
+- A run makes one set, and `--outline` has no part in choosing it. That same set is handed to the code
+  that draws the sheets, the keys and the list.
 
-The spots that are worked out for the photos are proved to run from left to right, and then down.
-Putting each photo in its spot is only tested.
+Which seeds a set takes is only tested, even that it starts from `--seed`.
 
 **The proofs stop at a plan** of the scene, in which objects and guests are rectangles and a count is
 a number. An object's rectangle holds just the part that changes, so its table, chair or easel may be
-partly hidden. No proof is about the SVG. The rest is **only tested**:
+partly hidden. No proof is about what the drawing code puts on a page, or what `--list` prints. The
+rest is **only tested**:
 
 - That the pages match the plan. `stet test` reads their source for where each photo lies, the number
   of things drawn, the legend's words and pictures, the answer boxes, the key's numbers and captions,
@@ -113,8 +113,8 @@ partly hidden. No proof is about the SVG. The rest is **only tested**:
   thing has a line around it, and that each of the key's numbers touches its circle.
   test/printing.py sees that the PDFs have no other paint. No real photocopier was tried.
 - That pages in color stay byte for byte as they were. The tests pin some single puzzles and sets.
-- That a set takes the first seed that it may, and so comes again from puzzle 1's. The tests compare
-  it with a plain model.
+- That a set starts from `--seed` and passes over no seed that it could use, and so comes again from
+  puzzle 1's seed. The tests compare it with a plain model.
 - That a set's sheet or key is the single one byte for byte, apart from its number and name line, and
   matches its row in the list. test/solve.py measures the line, the room around both, and that a
   Letter page's drawing is centered and 6 mm from the edges. It does so in the fonts that it finds.
@@ -127,7 +127,8 @@ partly hidden. No proof is about the SVG. The rest is **only tested**:
 - That the search finds a puzzle, on a sample of seeds. The proofs would let it give up, and would
   let a set's search go on forever. The largest easy set needs 100 of the 102 answers that it may use.
 - That a level and a seed keep their puzzle when the program changes. The tests pin the plans of 315.
-- That each page is saved whole, in the place that was asked for, and the exit codes.
+- That the options are read rightly, that each page is saved whole in the place that was asked for,
+  and that the exit codes are right.
 
 Hidden objects are still in the SVG or HTML file, so someone who opens it in an editor can uncover
 them.
