@@ -1,6 +1,6 @@
 // These tests run the real main on a simulated machine.
 import crc
-import server/scenarios { CommandResult, read_file, run_command, write_file }
+import server/scenarios { CommandResult, main_host, read_file, run_command, write_file }
 import ./puzzle { Level }
 import ./svg_reading { letters_on_paper, not_black_or_white, pages, placing, texts }
 
@@ -9,6 +9,8 @@ fn with_tool(scene: fn()) { scenarios.run(main, autostart: false, scene) }
 fn sheet_of(level: Level, seed: u64) -> Text { sheet.draw(maker.make(level, seed), seed) }
 
 fn saved(name: Str) -> Text { read_file(name) else panic("the file wasn't saved") }
+
+fn all_files() -> Map<Text, List<u8>> { main_host().edit_disk(disk => copy disk.files) }
 
 fn seed_on(svg: Str) -> u64 {
   (_, some(rest)) = svg.cut_text("Seed: ") else panic("no seed is shown")
@@ -122,6 +124,31 @@ test "a file that can't be saved exits with 1" with scenarios {
       exit_code: 1,
       stderr: "snapshots: \"nowhere/key.svg\": no such file or folder\n",
     }
+  })
+}
+
+test "when one file can't be saved, the other is left alone and nothing is printed" with scenarios {
+  (arguments, complaint) = each<(Text, Text)>(
+    (
+      "--level easy --count 30 --seed 500 --out class.html --key Keys/keys.html",
+      "\"Keys/keys.html\": no such file or folder",
+    ),
+    ("--level easy --seed 2 --key missing/key.svg", "\"missing/key.svg\": no such file or folder"),
+    ("--level hard --seed 3 --out sheet.svg --key answers", "\"answers\": it's a folder"),
+    (
+      "--level easy --seed 4 --out missing/sheet.svg --key key.svg",
+      "\"missing/sheet.svg\": no such file or folder",
+    ),
+  )
+  with_tool(() => {
+    for name in ["class.html", "keys.html", "answers/note.txt", "key.svg"] {
+      write_file(name, "old {name}\n")
+    }
+
+    given = all_files()
+    expect run_command(arguments)
+      == CommandResult { exit_code: 1, stderr: "snapshots: {complaint}\n" }
+    expect all_files() == given
   })
 }
 
@@ -265,8 +292,10 @@ test "a set's files fail as a single puzzle's do" with scenarios {
     single = run_command("-s 7 {files}")
     expect single.exit_code != 0 and run_command("-s 7 --count 2 {files}") == single
     expect read_file("key") is none
-    if files.starts_with("-o page") {
+    if single.exit_code == 2 {
       expect saved("page") == sheet.draw_set(class_set.make(:medium, 2, 7), :a4, :color)
+    } else {
+      expect read_file("page") is none
     }
   })
 }
