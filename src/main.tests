@@ -1,5 +1,6 @@
 // These tests run the real main on a simulated machine.
 import crc
+import file_details
 import server/scenarios { CommandResult, main_host, read_file, run_command, write_file }
 import ./puzzle { Level }
 import ./svg_reading { letters_on_paper, not_black_or_white, pages, placing, texts }
@@ -148,6 +149,96 @@ test "when one file can't be saved, the other is left alone and nothing is print
     given = all_files()
     expect run_command(arguments)
       == CommandResult { exit_code: 1, stderr: "snapshots: {complaint}\n" }
+    expect all_files() == given
+  })
+}
+
+type Obstacle = missing_folder | file_for_folder | read_only_folder | read_only_file | folder | loop
+
+// Returns a name that can't be written.
+fn obstructed(obstacle: Obstacle) -> Text {
+  write_file("place/page", "old")
+  main_host().run_function(() => {
+    match obstacle {
+      :missing_folder => "nowhere/page"
+      :file_for_folder => "place/page/page"
+      :read_only_folder => {
+        file_details.chmod("place", 0o555)
+        "place/page"
+      }
+      :read_only_file => {
+        file_details.chmod("place/page", 0o444)
+        "place/page"
+      }
+      :folder => "place"
+      :loop => {
+        file_details.make_symlink("loop", "loop")
+        "loop"
+      }
+    }
+  })
+}
+
+test "whatever is in the way of either file, nothing is changed or printed" with scenarios {
+  obstacle = each(Obstacle.all)
+  count = each("", "--count 1")
+  with_tool(() => {
+    bad = obstructed(obstacle)
+    write_file("old", "old")
+    main_host().run_function(() => file_details.make_symlink("old", "link"))
+    given = all_files()
+
+    var choices: List<Text> = ["-k {bad}", "-o {bad}", "-o {bad} -k elsewhere/key"]
+    for good in ["old", "new", "link"] { choices += ["-o {good} -k {bad}", "-o {bad} -k {good}"] }
+
+    for files in choices {
+      failed = run_command("-l easy -s 1 {count} {files}")
+      expect failed.exit_code == 1 and failed.stdout == "" and failed.stderr.contains("\"{bad}")
+      expect all_files() == given
+    }
+  })
+}
+
+test "however much room the disk has, both pages are saved or neither is" with scenarios {
+  has_old_files = each(false, true)
+  is_printed = each(false, true)
+  sheet_svg = sheet_of(:easy, 1)
+  key_svg = key.draw(maker.make(:easy, 1), 1)
+  for_sheet = if is_printed { 0 } else { sheet_svg.size }
+  needed = for_sheet + key_svg.size
+  room = each(0, 1, for_sheet / 2, for_sheet, needed - key_svg.size / 2, needed - 1, needed)
+  with_tool(() => {
+    if has_old_files {
+      for name in ["sheet", "key"] { write_file(name, "old") }
+    }
+
+    var expected = all_files()
+    main_host().edit_disk(disk => { disk.free_bytes = room })
+    done = run_command("-l easy -s 1 -k key {if is_printed { "" } else { "-o sheet" }}")
+    if room < needed {
+      unsaved = if room < for_sheet { "sheet" } else { "key" }
+      expect done
+        == CommandResult { exit_code: 1, stderr: "snapshots: \"{unsaved}\": the disk is full\n" }
+    } else {
+      expect done == CommandResult { stdout: if is_printed { sheet_svg } else { "" } }
+      expected["key"] = copy key_svg.bytes
+      if not is_printed { expected["sheet"] = copy sheet_svg.bytes }
+    }
+
+    expect all_files() == expected
+  })
+}
+
+// A disk on a network may only say that it's full when a file is synced.
+test "if the disk fails to keep either page, nothing is changed or printed" with scenarios {
+  (files, good_syncs) =
+    each<(Text, Int)>(("-k key", 0), ("-o sheet -k key", 0), ("-o sheet -k key", 1))
+  with_tool(() => {
+    for name in ["sheet", "key"] { write_file(name, "old") }
+    given = all_files()
+    main_host().edit_disk(disk => { disk.syncs_before_failure = good_syncs })
+    failed = run_command("-l easy -s 1 {files}")
+    expect failed.exit_code == 1 and failed.stdout == ""
     expect all_files() == given
   })
 }
