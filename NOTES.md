@@ -29,6 +29,8 @@
 18. `--outline` never changes a puzzle, a set's seeds, the words or where things lie, and all of the
     rules above hold with it. So I can still count each thing, and can't see through a guest.
 19. Without `--outline`, every file is byte for byte as it was before there was such an option.
+20. When a sheet's or key's file can't be written, both files are left as they were, with no stray
+    file beside them, and nothing is printed. README.md gives the limits of this.
 
 ## Other rules
 
@@ -62,3 +64,6 @@
 - Existing files are replaced. If `--key` names the file or pipe that the sheet goes to, whether by
   `--out` or by standard output, the sheet is saved, the key isn't, and the exit code is 2. A set's
   two files are treated in the same way.
+- If neither file can be written, the message names just one of them.
+- If whatever reads the printed sheet closes the pipe, the key's file isn't saved, there's no message,
+  and the exit code is 141.

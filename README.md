@@ -19,7 +19,24 @@ Both files are pages in SVG, with the level and the seed at the foot. They're A4
 | hard | 8 | 6 | at least 4 |
 
 It exits with 1 if it can't save a file, and with 2 for a wrong option, which includes a `--key` that
-names the sheet's own file.
+names the sheet's own file. In that one case the sheet is still saved.
+
+## When a save fails
+
+If the sheet's file or the key's can't be written, as with a missing folder or a full disk, the
+message names it. Both files are left as they were, or still absent, and nothing is printed. There
+are limits:
+
+- What has gone down a pipe or to a device can't be taken back. So a key that's sent to one follows
+  the sheet, which is already saved or printed if the key then fails. /dev/stdout, /dev/stderr and
+  /dev/fd/N count as devices, even if the shell sends them to a file.
+- With `> sheet.svg`, the shell empties that file before the program starts. Use `--out` to keep it.
+- An interrupted run, two runs at once, or a failure in the last step of putting the files in place
+  may leave a sheet and a key that don't match. An interrupted run may also leave hidden files whose
+  names end in `.saving~`, which can be deleted.
+
+The seeds at the foot show whether a sheet and a key match: they do if the level and the seed are the
+same on both.
 
 ## A class set
 
@@ -129,6 +146,8 @@ rest is **only tested**:
 - That a level and a seed keep their puzzle when the program changes. The tests pin the plans of 315.
 - That the options are read rightly, that each page is saved whole in the place that was asked for,
   and that the exit codes are right.
+- That a failed save leaves both files as they were. `stet test` tries missing and read-only folders
+  and a full or failing disk, all simulated. test/failed_saves.py tries real pipes and limits on size.
 
 Hidden objects are still in the SVG or HTML file, so someone who opens it in an editor can uncover
 them.

@@ -1,4 +1,4 @@
-// The command line. This is the only module that reaches outside the program.
+// The command line. Only this module and saving.stet reach outside the program.
 import cli
 import io
 import ./class_set { Count, Difficulty }
@@ -7,6 +7,7 @@ import ./key
 import ./maker
 import ./marking_list
 import ./page { Paper }
+import ./saving { KeyOverSheet, ReaderGone }
 import ./sheet
 
 // Makes a puzzle of shuffled party photos to put back in order, as an SVG page.
@@ -34,27 +35,6 @@ Options is cli.Cli {
   paper as "--paper"
 }
 
-type KeyOverSheet {}
-
-// Whether the key is going to the same file or pipe as the sheet, by whatever name.
-fn is_key_over_sheet(options: Options) -> Bool {
-  key_file = options.key else return false
-  sheet_path: Path = options.out?.path() else "/dev/stdout"
-  io.is_same_file(sheet_path, key_file.path())
-}
-
-// Saves or prints the sheet, and then saves the key if it's wanted. For a set, each has many pages.
-fn save(options: Options, draw_sheet: fn() -> Text, draw_key: fn() -> Text) {
-  // This is asked on both sides of the save. Before it, the sheet's file may be missing. After it,
-  // standard output may still lead to the file that was replaced.
-  was_key_over_sheet = is_key_over_sheet(options)
-  io.save_or_print(options.out?.path(), add => add(draw_sheet()))
-  if was_key_over_sheet or is_key_over_sheet(options) { fail KeyOverSheet {} }
-
-  key_file = options.key else return
-  io.save_or_print(key_file.path(), add => add(draw_key()))
-}
-
 // A random seed is kept short, since people copy it from the foot of the sheet.
 fn choose_seed(options: Options) -> u64 { options.seed else u64(Random.below(1_000_000)) }
 
@@ -74,8 +54,9 @@ fn run_single(options: Options, paper: Paper, style: Style) {
   level = options.level.level else panic("only a set can be mixed")
   seed = choose_seed(options)
   made = maker.make(level, seed)
-  save(
-    options,
+  saving.save(
+    options.out?.path(),
+    options.key?.path(),
     () => sheet.draw(made, seed, paper, style),
     () => key.draw(made, seed, paper, style),
   )
@@ -101,8 +82,9 @@ fn run_set(options: Options, count: Count, paper: Paper, style: Style) {
     return
   }
 
-  save(
-    options,
+  saving.save(
+    options.out?.path(),
+    options.key?.path(),
     () => sheet.draw_set(entries, paper, style),
     () => key.draw_set(entries, paper, style),
   )
@@ -133,6 +115,7 @@ fn main() -> u8 {
     return match e {
       KeyOverSheet(_) =>
         io.report(2, "snapshots: the key wasn't saved, since --key names the sheet's file")
+      ReaderGone(_) => 141  // This is how any closed pipe ends the program.
       io.Error(failure) => io.report(1, "snapshots: {failure}")
     }
   }

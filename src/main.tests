@@ -105,6 +105,49 @@ test "the key is never saved over the sheet" with scenarios {
   })
 }
 
+test "the key isn't saved over the sheet by a link or in capitals, even if both are new"
+    with scenarios {
+  files = each("-o page -k link", "-o link -k page", "-o page -k PAGE")
+  with_tool(() => {
+    main_host().edit_disk(disk => { disk.ignores_case = true })
+    main_host().run_function(() => file_details.make_symlink("page", "link"))
+    expect run_command("-s 7 {files}").exit_code == 2
+    expect all_files().values() == [copy sheet_of(:medium, 7).bytes]
+  })
+}
+
+test "a key that names the sheet's file needs no room on the disk" with scenarios {
+  sheet_svg = sheet_of(:medium, 7)
+  with_tool(() => {
+    main_host().edit_disk(disk => { disk.free_bytes = sheet_svg.size })
+    expect run_command("-s 7 -o page.svg -k ./page.svg").exit_code == 2
+    expect read_file("page.svg") == sheet_svg
+  })
+}
+
+test "saved files keep their permissions, and links stay links" with scenarios {
+  out = each("", "-o sheet_link")
+  with_tool(() => {
+    for name in ["sheet", "key"] { write_file(name, "old") }
+    main_host().run_function(() => {
+      file_details.chmod("sheet", 0o664)
+      file_details.chmod("key", 0o600)
+      file_details.make_symlink("sheet", "sheet_link")
+      file_details.make_symlink("key", "key_link")
+    })
+
+    done = run_command("-s 7 -k key_link {out}")
+    expect done.exit_code == 0 and saved("key") == key.draw(maker.make(:medium, 7), 7)
+    expect (if out == "" { done.stdout } else { saved("sheet") }) == sheet_of(:medium, 7)
+    main_host().run_function(() => {
+      expect file_details.metadata("sheet", follow: false)?.mode == 0o664
+      expect file_details.metadata("key", follow: false)?.mode == 0o600
+      expect file_details.link_target("sheet_link") == "sheet".bytes
+      expect file_details.link_target("key_link") == "key".bytes
+    })
+  })
+}
+
 test "a wrong option exits with 2, and prints no sheet" with scenarios {
   with_tool(() => {
     for arguments in ["--level tricky", "--seed -1", "--seed 18446744073709551616", "extra"] {

@@ -16,7 +16,7 @@ REFUSAL = b"snapshots: the key wasn't saved, since --key names the sheet's file\
 
 # The file that each name leads to.
 FILES = {"a.svg": "a.svg", "./a.svg": "a.svg", "link.svg": "a.svg", "b.svg": "b.svg"}
-STDOUT_NAMES = ["/dev/stdout", "/dev/fd/1"]
+STDOUT_NAMES = ["/dev/stdout", "/dev/fd/1", "stdout-link"]
 STDOUT_PLACES = ["pipe", "a.svg", "c.svg"]
 
 
@@ -26,6 +26,7 @@ def run(out, key, stdout_place, has_old_files):
     with TemporaryDirectory(dir=".") as name:
         folder = Path(name)
         (folder / "link.svg").symlink_to("a.svg")
+        (folder / "stdout-link").symlink_to("/dev/stdout")
         if has_old_files:
             for file in ["a.svg", "b.svg"]:
                 (folder / file).write_text("old")

@@ -105,6 +105,17 @@ def check_key_follows_sheet():
         assert (done.returncode, done.stdout) == (1, b""), done
 
 
+def check_runs_at_once():
+    """They may leave one run's sheet and another's key, but each is whole, and nothing else is left."""
+    commands = [[os.environ["PROGRAM"], "--count", "5", "--seed", str(100 * seed)] for seed in range(6)]
+    sheets, keys = zip(*map(pages_of, commands))
+    with new_folder() as folder:
+        programs = [subprocess.Popen([*command, "--out", "sheet", "--key", "key"], cwd=folder) for command in commands]
+        assert [program.wait(timeout=60) for program in programs] == [0] * len(commands)
+        left = contents(folder)
+        assert sorted(left) == ["key", "sheet"] and left["sheet"] in sheets and left["key"] in keys, sorted(left)
+
+
 def main():
     for has_old_files in [False, True]:
         for command in [SINGLE, LARGEST_SET]:
@@ -112,6 +123,7 @@ def main():
             check_lost_sheet(command, has_old_files)
         check_odd_names(has_old_files)
     check_key_follows_sheet()
+    check_runs_at_once()
 
 
 main()
