@@ -370,6 +370,32 @@ test "a wrong choice exits with 2, says why and writes nothing" with scenarios {
   })
 }
 
+fn refusal_of_svg(option: Str) -> CommandResult {
+  reason = "a set is saved as HTML, so give {option} a name ending in .html, not .svg"
+  CommandResult { exit_code: 2, stderr: "snapshots: {reason} (see --help)\n" }
+}
+
+test "a set isn't saved over a single puzzle's .svg files" with scenarios {
+  with_tool(() => {
+    for name in ["sheet.svg", "key.svg", "keys.SVG"] { write_file(name, "old {name}\n") }
+    given = all_files()
+    expect run_command("--count 30 --seed 1 --out sheet.svg --key key.svg")
+      == refusal_of_svg("--out")
+    expect run_command("--level easy --count 1 --seed 1 --key keys.SVG") == refusal_of_svg("--key")
+    expect all_files() == given
+  })
+}
+
+test "a set can be saved under a name that only has .svg in it, or has no ending" with scenarios {
+  with_tool(() => {
+    expect run_command("--level easy --count 3 --seed 1 --out class.svg.html --key keys")
+      == CommandResult {}
+    expect pages(saved("class.svg.html")).size == 3
+    expect pages(saved("keys"))[1..].map(svg => letters_on_paper(svg))
+      == ["ECBAD", "DCBAE", "EACBD"]
+  })
+}
+
 test "a class of thirty gets its sheets in one file, and its list and keys in another"
     with scenarios {
   with_tool(() => {
