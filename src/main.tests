@@ -386,6 +386,56 @@ test "a set isn't saved over a single puzzle's .svg files" with scenarios {
   })
 }
 
+const svg_endings: List<Text> = [".svg", ".svG", ".sVg", ".sVG", ".Svg", ".SvG", ".SVg", ".SVG"]
+
+test "a set is refused under any name ending in .svg, before any other trouble with the files"
+    with scenarios {
+  ending = each(svg_endings)
+  (option, other) = each<(Text, Text)>(("--out", "--key"), ("--key", "--out"))
+  with_tool(() => {
+    for name in ["old{ending}", "folder{ending}/page", "other"] { write_file(name, "old") }
+    given = all_files()
+    for stem in ["", "old", "new", "set.html", "fête", "folder", "nowhere/set"] {
+      for rest in ["--count 1", "--count 100 {other} other", "--count 2 {other} nowhere/other"] {
+        expect run_command("{option} {stem}{ending} {rest}") == refusal_of_svg(option)
+      }
+    }
+
+    expect run_command("--count 2 -o old{ending} -k old{ending}") == refusal_of_svg("--out")
+    expect all_files() == given
+  })
+}
+
+test "otherwise, a name's ending doesn't change what's saved" with scenarios {
+  ending = each("", ".html", "svg", ".svgz", ".svg.", ".svg.txt", ".svg/page", ".svg", ".SVG")
+  with_tool(() => {
+    for folder in ["sheet.svg", "key.svg"] {
+      if ending == ".svg/page" { write_file("{folder}/page", "old") }
+    }
+
+    for count in ["", "--count 1"] {
+      if count != "" and svg_endings.has(ending) { continue }
+      options = "--level easy --seed 1 {count}"
+      printed = run_command("{options} --key usual").stdout
+      expect run_command("{options} --out sheet{ending} --key key{ending}") == CommandResult {}
+      expect saved("sheet{ending}") == printed and saved("key{ending}") == saved("usual")
+    }
+  })
+}
+
+test "only the name that's typed counts, and not where a link leads" with scenarios {
+  with_tool(() => {
+    main_host().run_function(() => {
+      file_details.make_symlink("page.svg", "link.html")
+      file_details.make_symlink("page.html", "link.svg")
+    })
+
+    expect run_command("--count 1 --out link.svg") == refusal_of_svg("--out")
+    expect run_command("--count 1 --out link.html") == CommandResult {}
+    expect saved("page.svg").starts_with("<!doctype html>")
+  })
+}
+
 test "a set can be saved under a name that only has .svg in it, or has no ending" with scenarios {
   with_tool(() => {
     expect run_command("--level easy --count 3 --seed 1 --out class.svg.html --key keys")
