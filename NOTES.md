@@ -31,6 +31,7 @@
 19. Without `--outline`, every file is byte for byte as it was before there was such an option.
 20. When a sheet's or key's file can't be written, both files are left as they were, with no stray
     file beside them, and nothing is printed. README.md gives the limits of this.
+21. A set is never saved under a name that I typed ending in `.svg`.
 
 ## Other rules
 
@@ -61,6 +62,7 @@
   discs, and each touches its circle. On screen, a set's pages have a black edge, and no gray around
   them. That edge isn't printed.
 - `--list` is refused with any `--paper`, even `a4`. A refused command line writes nothing.
+- A set's name ending in `.svg` is refused before any other trouble with the files is looked for.
 - Existing files are replaced. If `--key` names the file or pipe that the sheet goes to, whether by
   `--out` or by standard output, the sheet is saved, the key isn't, and the exit code is 2. A set's
   two files are treated in the same way.

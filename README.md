@@ -49,6 +49,11 @@ it with the default settings. Each sheet takes one side, and has its number and 
 Do the same with keys.html, which opens with a list of all the answers, and then has each key. Each
 file is complete in itself, and class.html has no answers in it.
 
+A set is HTML, which a browser won't open under a name ending in `.svg`. So with `--count`, an `--out`
+or `--key` that ends in `.svg`, in any mix of capitals, is refused as a wrong option. Use a name ending
+in `.html`. Only the name as typed is looked at. Otherwise a name's ending doesn't change what's
+saved: a single puzzle is always SVG, and a set is always HTML.
+
 No two puzzles in a set have the same answer, and none is solved by moving one photo. Seeds are tried
 upward, and one that would break either rule is passed over. To get a set again, give the same level
 and count, and the seed at the foot of puzzle 1. To get one puzzle again, give its own level and seed
@@ -144,8 +149,8 @@ rest is **only tested**:
 - That the search finds a puzzle, on a sample of seeds. The proofs would let it give up, and would
   let a set's search go on forever. The largest easy set needs 100 of the 102 answers that it may use.
 - That a level and a seed keep their puzzle when the program changes. The tests pin the plans of 315.
-- That the options are read rightly, that each page is saved whole in the place that was asked for,
-  and that the exit codes are right.
+- That the options are read rightly, that a set is refused under a name ending in `.svg`, that each
+  page is saved whole in the place that was asked for, and that the exit codes are right.
 - That a failed save leaves both files as they were. `stet test` tries missing and read-only folders
   and a full or failing disk, all simulated. test/failed_saves.py tries real pipes and limits on size.
 

@@ -25,7 +25,11 @@ data Options {
     not list or count is not none, "--list is only for sets, so it needs --count",
     not list or (out is none and key is none and paper is none),
     "--list draws nothing, so it can't go with --out, --key or --paper",
-    not (list and outline), "--list draws nothing, so it can't go with --outline"
+    not (list and outline), "--list draws nothing, so it can't go with --outline",
+    count is none or not is_svg_name(out),
+    "a set is saved as HTML, so give --out a name ending in .html, not .svg",
+    count is none or not is_svg_name(key),
+    "a set is saved as HTML, so give --key a name ending in .html, not .svg"
 
 Options is cli.Cli {
   level as "-l --level",
@@ -33,6 +37,11 @@ Options is cli.Cli {
   out as "-o --out",
   key as "-k --key",
   paper as "--paper"
+}
+
+// A browser goes by the name, so it would show a set in such a file as a broken picture.
+fn is_svg_name(file: cli.File?) -> Bool {
+  file is some(named) and named.text().lower_ascii().ends_with(".svg")
 }
 
 // A random seed is kept short, since people copy it from the foot of the sheet.
