@@ -130,10 +130,12 @@ rest is **only tested**:
   picture, and that each counted thing, character, circle, answer box and arrow stands out. It's
   skipped if there's no Chromium, and then nothing checks that those can be seen.
 - That pages in outlines have no color or gray, have black lettering, and have their words and things
-  where they are in color. `stet test` reads their source for that. test/solve.py solves 11 puzzles in
+  where they are in color. `stet test` reads their source for that. test/solve.py solves 12 puzzles in
   outlines too. It looks for colored pixels and for patches of gray or black, and sees that each counted
   thing has a line around it, and that each of the key's numbers touches its circle.
   test/printing.py sees that the PDFs have no other paint. No real photocopier was tried.
+- That each measure of lemonade in view shows its bubbles, in outlines. test/solve.py finds them in the
+  pixels of the sheets, their legends and the keys.
 - That pages in color stay byte for byte as they were. The tests pin some single puzzles and sets.
 - That a set starts from `--seed` and passes over no seed that it could use, and so comes again from
   puzzle 1's seed. The tests compare it with a plain model.

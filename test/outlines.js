@@ -1,5 +1,6 @@
 // Runs in the browser with marks.js. It paints a page that's in outlines, to see that it's nothing
-// but black lines on white, and that each thing to count has a line around it.
+// but black lines on white, that each thing to count has a line around it, and that the lemonade's
+// bubbles show.
 
 const isDark = (color) => color[0] < 128;
 
@@ -39,6 +40,33 @@ function bodyOf(thing) {
   return shapes.reduce((a, b) => (b.getBBox().width > a.getBBox().width ? b : a));
 }
 
+// The patches of white in a box of pixels that have a dark line all around them, each as its pixels.
+function enclosedPatches(pixels, box) {
+  const [[left, top], [right, bottom]] = box;
+  const seen = new Set();
+  const isNew = (pixel) => !isDark(colorAt(pixels, pixel)) && !seen.has(`${pixel}`) && seen.add(`${pixel}`);
+  const isOnBorder = ([x, y]) => x === left || x === right || y === top || y === bottom;
+
+  return pixelsIn(box).flatMap((start) => {
+    if (!isNew(start)) return [];
+    const patch = [start];
+    for (const [x, y] of patch) {
+      if (!isOnBorder([x, y])) patch.push(...[[x - 1, y], [x + 1, y], [x, y - 1], [x, y + 1]].filter(isNew));
+    }
+    return patch.some(isOnBorder) ? [] : [patch];
+  });
+}
+
+// A bubble is a round patch of white with a line around it. This goes by the pixels alone, so it
+// doesn't matter how one is drawn or lost. Returns how wide the white of each is, in millimeters.
+function bubblesIn(pixels, box) {
+  const spread = (values) => Math.max(...values) - Math.min(...values) + 1;
+  return enclosedPatches(pixels, box)
+    .map((patch) => [0, 1].map((axis) => spread(patch.map((pixel) => pixel[axis]))))
+    .filter(([width, height]) => width < 1.5 * height && height < 1.5 * width)
+    .map((sides) => millimeters(Math.min(...sides) / ZOOM));
+}
+
 function measureOutline(body, page) {
   const toPixel = pixelFinder(body, page);
   const edge = pointsAlong(body, 60).map((point) => toPixel(point.x, point.y));
@@ -47,8 +75,11 @@ function measureOutline(body, page) {
     .map(([i, j]) => new DOMPoint(x + (width * i) / 10, y + (height * j) / 10))
     .filter((point) => body.isPointInFill(point))
     .map((point) => toPixel(point.x, point.y));
+  const box = [toPixel(x, y), toPixel(x + width, y + height)];
+  const isLemonade = body.closest(".lemonade") !== null;
 
   return (pixels) => ({
+    bubbles: isLemonade ? bubblesIn(pixels, box) : null,
     shareEdged: shareOf(edge, (pixel) => isDark(colorAt(pixels, pixel))),
     shareBlank: shareOf(inside, (pixel) => !isDark(colorAt(pixels, pixel))),
   });

@@ -19,8 +19,8 @@ ANSWERS = {
     ("medium", 1): "CEBDAF", ("hard", 77): "GFACBEHD",
 }
 OUTLINED = [
-    ("easy", 158, "a4"), ("easy", 8, "letter"), ("medium", 751, "letter"), ("hard", 77, "letter"),
-    *(("hard", seed, "a4") for seed in range(4)),
+    ("easy", 158, "a4"), ("easy", 8, "letter"), ("medium", 1, "a4"), ("medium", 751, "letter"),
+    ("hard", 77, "letter"), *(("hard", seed, "a4") for seed in range(4)),
 ]
 PUZZLES = sorted({(level, seed) for level in ["easy", "medium", "hard"] for seed in range(8)} | set(ANSWERS))
 PAPERS = {"a4": (210, 297), "letter": (215.9, 279.4)}  # in millimeters
@@ -180,6 +180,15 @@ def check_paint(page, thing_count):
         assert thing["shareBlank"] > 0.5, f"a thing to count is only {thing['shareBlank']:.0%} white"
 
 
+def check_bubbles(page, measure_count):
+    """In outlines, only its three bubbles tell a measure of lemonade from the rest of the jug."""
+    measures = [thing["bubbles"] for thing in page["outlines"]["things"] if thing["bubbles"] is not None]
+    assert len(measures) == measure_count, f"{len(measures)} of {measure_count} measures of lemonade were found"
+    for widths in measures:
+        assert len(widths) == 3, f"a measure of lemonade shows {len(widths)} bubbles"
+        assert min(widths) > 0.25, f"a bubble is only {min(widths):.2f} mm wide inside"
+
+
 def check_texts(texts, paper):
     """Every character has to be readable, whether it's a photo's letter, a number or part of a word."""
     for text in texts:
@@ -258,6 +267,11 @@ def check(level, seed, paper, sheet, key, number=None):
     in_photos = sum(sum(seen.values()) for seen in counts.values())
     check_paint(sheet, in_photos + sum(sum(entry["counts"]) for entry in sheet["legend"]))
     check_paint(key, in_photos)
+    if sheet["outlines"]:
+        measures = sum(seen.get("lemonade", 0) for seen in counts.values())
+        check_bubbles(sheet, measures + sum(sum(entry["counts"]) for entry in sheet["legend"] if entry["name"] == "lemonade"))
+        check_bubbles(key, measures)
+
     props = list(sheet["prints"][0]["props"])
     check_instructions(sheet, props)
     check_lines(sheet["lines"], box=len(answer), arrow=len(props) + len(answer) - 1, name=1 if number else 0)
