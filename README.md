@@ -136,7 +136,8 @@ rest is **only tested**:
   test/printing.py sees that the PDFs have no other paint. No real photocopier was tried.
 - That each measure of lemonade in view shows its bubbles, in outlines. test/solve.py finds them in the
   pixels of the sheets, their legends and the keys.
-- That pages in color stay byte for byte as they were. The tests pin some single puzzles and sets.
+- That pages stay byte for byte as they were, in color and in outlines. The tests pin some single
+  puzzles and sets.
 - That a set starts from `--seed` and passes over no seed that it could use, and so comes again from
   puzzle 1's seed. The tests compare it with a plain model.
 - That a set's sheet or key is the single one byte for byte, apart from its number and name line, and

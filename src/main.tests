@@ -319,6 +319,20 @@ test "without --outline, pages and sets stay byte for byte as they are" with sce
   })
 }
 
+// Each of these has lemonade. Before you change a checksum, have test/solve.py look at the bubbles.
+test "with --outline, pages and sets stay byte for byte as they are" with scenarios {
+  (options, checksum) = each<(Text, u32)>(
+    ("--level medium --seed 1", 3479878577),
+    ("--level hard --seed 77 --paper letter", 4077689626),
+    ("--level mixed --seed 1 --count 12", 894080333),
+  )
+  with_tool(() => {
+    expect run_command("{options} --outline --out sheets --key keys") == CommandResult {}
+    expect saved("sheets").contains("class='prop lemonade'")
+    expect crc.crc32(0, saved("sheets") + saved("keys")) == checksum
+  })
+}
+
 test "a single puzzle can be on Letter paper" with scenarios {
   with_tool(() => {
     expect run_command("--level hard --seed 77 --paper letter --out sheet.svg --key key.svg")
