@@ -353,12 +353,12 @@ def main():
         Path(os.environ["SKIP_FILE"]).write_text("chromium isn't installed")
         return
 
-    # Painting is slow, so each level and each set has a browser of its own.
+    # Painting is slow, so each level, each set and each half of the outlines has a browser of its own.
     with ThreadPoolExecutor() as pool:
         singles, sets = pool.map(solve_level, ["easy", "medium", "hard"]), pool.map(solve_set, PAPERS)
-        outlined = pool.submit(solve_singles, "outlined", OUTLINED, "--outline")
+        outlined = pool.map(lambda half: solve_singles(f"outlined-{half}", OUTLINED[half::2], "--outline"), [0, 1])
         outlined_set = pool.submit(solve_set, "letter", "--outline")
-        in_color, in_outlines = set().union(*singles), outlined.result()
+        in_color, in_outlines = set().union(*singles), set().union(*outlined)
         list(sets)
         outlined_set.result()
 
