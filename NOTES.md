@@ -67,5 +67,5 @@
   `--out` or by standard output, the sheet is saved, the key isn't, and the exit code is 2. A set's
   two files are treated in the same way.
 - If neither file can be written, the message names just one of them.
-- If whatever reads the printed sheet closes the pipe, the key's file isn't saved, there's no message,
-  and the exit code is 141.
+- If the sheet is printed to a pipe that closes before it's all sent, the key's file isn't saved,
+  there's no message, and the exit code is 141.

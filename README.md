@@ -36,7 +36,9 @@ are limits:
   names end in `.saving~`, which can be deleted.
 
 The seeds at the foot show whether a sheet and a key match: they do if the level and the seed are the
-same on both.
+same on both. In a set, compare each sheet with the key that has its number.
+
+The old files are kept until both new ones are written, so the disk needs room for all four.
 
 ## A class set
 
