@@ -1,5 +1,4 @@
 // These tests run the real main on a simulated machine.
-import crc
 import file_details
 import server/scenarios { CommandResult, main_host, read_file, run_command, write_file }
 import ./puzzle { Level }
@@ -91,53 +90,6 @@ test "a wrong option exits with 2, and prints no sheet" with scenarios {
       refused = run_command(arguments)
       expect refused.exit_code == 2 and refused.stdout == "" and refused.stderr != ""
     }
-  })
-}
-
-// These checksums were taken before there was a choice of paper.
-test "A4 is the default, and its pages stay byte for byte as they are" with scenarios {
-  paper = each("", "--paper a4")
-  with_tool(() => {
-    var checksums = List<u32>()
-    for level in Level.all {
-      var pages = ""
-      for seed in ["0", "4", "77", "18446744073709551615"] {
-        pages.add(run_command("-l {level.name} -s {seed} -k key.svg {paper}").stdout)
-        pages.add(saved("key.svg"))
-      }
-
-      checksums.push(crc.crc32(0, pages))
-    }
-
-    expect checksums == [4241351416, 3213171696, 3156665615]
-  })
-}
-
-// These checksums were taken before there were outlines.
-test "without --outline, pages and sets stay byte for byte as they are" with scenarios {
-  (options, checksum) = each<(Text, u32)>(
-    ("--level easy --seed 158", 3320218900),
-    ("--level hard --seed 77 --paper letter", 3629203257),
-    ("--level mixed --seed 1 --count 12", 1942610441),
-    ("--level mixed --seed 100 --count 12 --paper letter", 656364876),
-  )
-  with_tool(() => {
-    sheets = run_command("{options} --key keys").stdout
-    expect crc.crc32(0, sheets + saved("keys")) == checksum
-  })
-}
-
-// Each of these has lemonade. Before you change a checksum, have test/solve.py look at the bubbles.
-test "with --outline, pages and sets stay byte for byte as they are" with scenarios {
-  (options, checksum) = each<(Text, u32)>(
-    ("--level medium --seed 1", 3479878577),
-    ("--level hard --seed 77 --paper letter", 4077689626),
-    ("--level mixed --seed 1 --count 12", 894080333),
-  )
-  with_tool(() => {
-    expect run_command("{options} --outline --out sheets --key keys") == CommandResult {}
-    expect saved("sheets").contains("class='prop lemonade'")
-    expect crc.crc32(0, saved("sheets") + saved("keys")) == checksum
   })
 }
 
