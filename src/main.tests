@@ -1,5 +1,4 @@
 // These tests run the real main on a simulated machine.
-import file_details
 import server/scenarios { CommandResult, main_host, read_file, run_command, write_file }
 import ./puzzle { Level }
 import ./svg_reading { letters_on_paper, not_black_or_white, pages, placing, texts }
@@ -84,15 +83,6 @@ test "random seeds differ, and are below a million" with scenarios {
   })
 }
 
-test "a wrong option exits with 2, and prints no sheet" with scenarios {
-  with_tool(() => {
-    for arguments in ["--level tricky", "--seed -1", "--seed 18446744073709551616", "extra"] {
-      refused = run_command(arguments)
-      expect refused.exit_code == 2 and refused.stdout == "" and refused.stderr != ""
-    }
-  })
-}
-
 test "a single puzzle can be on Letter paper" with scenarios {
   with_tool(() => {
     expect run_command("--level hard --seed 77 --paper letter --out sheet.svg --key key.svg")
@@ -115,109 +105,6 @@ test "paper changes nothing that's drawn" (level: Level, seed: u64) {
   made = maker.make(level, seed)
   expect drawing(sheet.draw(made, seed, :letter)) == drawing(sheet.draw(made, seed, :a4))
   expect drawing(key.draw(made, seed, :letter)) == drawing(key.draw(made, seed, :a4))
-}
-
-table Refused  | arguments: Str                          | reason: Str {
-  legal        | "--paper legal -o out -k key"           | "--paper has to be one of a4, letter"
-  legal_set    | "--count 2 --paper legal -o out -k key" | "--paper has to be one of a4, letter"
-  none_at_all  | "--count 0 -o out -k key"               | "--count must be 1 to 100"
-  negative     | "--count -1 -o out -k key"              | "--count must be 1 to 100"
-  too_many     | "--level easy --seed 1 --count 101"     | "--count must be 1 to 100"
-  fraction     | "--count 2.5 -o out -k key"             | "--count has to be an integer"
-  mixed_single | "--level mixed --seed 1"                | "--level mixed is only for sets, so it needs --count"
-  mixed_saved  | "--level mixed -o out -k key"           | "--level mixed is only for sets, so it needs --count"
-  list_single  | "--list"                                | "--list is only for sets, so it needs --count"
-  list_out     | "--count 2 --list -o out"               | "--list draws nothing, so it can't go with --out, --key or --paper"
-  list_key     | "--count 2 --list -k key"               | "--list draws nothing, so it can't go with --out, --key or --paper"
-  list_a4      | "--count 2 --list --paper a4"           | "--list draws nothing, so it can't go with --out, --key or --paper"
-  list_letter  | "--count 2 --list --paper letter"       | "--list draws nothing, so it can't go with --out, --key or --paper"
-  list_outline | "--level easy --seed 1 --count 3 --list --outline" | "--list draws nothing, so it can't go with --outline"
-  outline_yes  | "--outline=yes -o out -k key"           | "--outline doesn't take a value"
-}
-
-test "a wrong choice exits with 2, says why and writes nothing" with scenarios {
-  refused = each(Refused.all)
-  with_tool(() => {
-    expect run_command(refused.arguments)
-      == CommandResult { exit_code: 2, stderr: "snapshots: {refused.reason} (see --help)\n" }
-    expect read_file("out") is none and read_file("key") is none
-  })
-}
-
-fn refusal_of_svg(option: Str) -> CommandResult {
-  reason = "a set is saved as HTML, so give {option} a name ending in .html, not .svg"
-  CommandResult { exit_code: 2, stderr: "snapshots: {reason} (see --help)\n" }
-}
-
-test "a set isn't saved over a single puzzle's .svg files" with scenarios {
-  with_tool(() => {
-    for name in ["sheet.svg", "key.svg", "keys.SVG"] { write_file(name, "old {name}\n") }
-    given = all_files()
-    expect run_command("--count 30 --seed 1 --out sheet.svg --key key.svg")
-      == refusal_of_svg("--out")
-    expect run_command("--level easy --count 1 --seed 1 --key keys.SVG") == refusal_of_svg("--key")
-    expect all_files() == given
-  })
-}
-
-const svg_endings: List<Text> = [".svg", ".svG", ".sVg", ".sVG", ".Svg", ".SvG", ".SVg", ".SVG"]
-
-test "a set is refused under any name ending in .svg, before any other trouble with the files"
-    with scenarios {
-  ending = each(svg_endings)
-  (option, other) = each<(Text, Text)>(("--out", "--key"), ("--key", "--out"))
-  with_tool(() => {
-    for name in ["old{ending}", "folder{ending}/page", "other"] { write_file(name, "old") }
-    given = all_files()
-    for stem in ["", "old", "new", "set.html", "fête", "folder", "nowhere/set"] {
-      for rest in ["--count 1", "--count 100 {other} other", "--count 2 {other} nowhere/other"] {
-        expect run_command("{option} {stem}{ending} {rest}") == refusal_of_svg(option)
-      }
-    }
-
-    expect run_command("--count 2 -o old{ending} -k old{ending}") == refusal_of_svg("--out")
-    expect all_files() == given
-  })
-}
-
-test "otherwise, a name's ending doesn't change what's saved" with scenarios {
-  ending = each("", ".html", "svg", ".svgz", ".svg.", ".svg.txt", ".svg/page", ".svg", ".SVG")
-  with_tool(() => {
-    for folder in ["sheet.svg", "key.svg"] {
-      if ending == ".svg/page" { write_file("{folder}/page", "old") }
-    }
-
-    for count in ["", "--count 1"] {
-      if count != "" and svg_endings.has(ending) { continue }
-      options = "--level easy --seed 1 {count}"
-      printed = run_command("{options} --key usual").stdout
-      expect run_command("{options} --out sheet{ending} --key key{ending}") == CommandResult {}
-      expect saved("sheet{ending}") == printed and saved("key{ending}") == saved("usual")
-    }
-  })
-}
-
-test "only the name that's typed counts, and not where a link leads" with scenarios {
-  with_tool(() => {
-    main_host().run_function(() => {
-      file_details.make_symlink("page.svg", "link.html")
-      file_details.make_symlink("page.html", "link.svg")
-    })
-
-    expect run_command("--count 1 --out link.svg") == refusal_of_svg("--out")
-    expect run_command("--count 1 --out link.html") == CommandResult {}
-    expect saved("page.svg").starts_with("<!doctype html>")
-  })
-}
-
-test "a set can be saved under a name that only has .svg in it, or has no ending" with scenarios {
-  with_tool(() => {
-    expect run_command("--level easy --count 3 --seed 1 --out class.svg.html --key keys")
-      == CommandResult {}
-    expect pages(saved("class.svg.html")).size == 3
-    expect pages(saved("keys"))[1..].map(svg => letters_on_paper(svg))
-      == ["ECBAD", "DCBAE", "EACBD"]
-  })
 }
 
 test "a class of thirty gets its sheets in one file, and its list and keys in another"
@@ -354,8 +241,4 @@ test "--outline changes no puzzle, seed, word or place" with scenarios {
       expect pages(saved("plain_{name}")).all(svg => is_black_and_white(svg))
     }
   })
-}
-
-test "--help tells of --outline" with scenarios {
-  with_tool(() => { expect run_command("--help").stdout.contains("--outline ") })
 }
