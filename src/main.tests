@@ -1,4 +1,5 @@
-// These tests run the real main on a simulated machine.
+// These tests run the real main on a simulated machine, to see which pages it makes. options.tests,
+// saving.tests and checksums.tests run it too, with the helpers that are here.
 import server/scenarios { CommandResult, main_host, read_file, run_command, write_file }
 import ./puzzle { Level }
 import ./svg_reading { letters_on_paper, not_black_or_white, pages, placing, texts }
@@ -16,6 +17,8 @@ fn seed_on(svg: Str) -> u64 {
   rest.cut('.').0.to_u64() else panic("the seed isn't a number")
 }
 
+// A single puzzle
+
 test "prints the sheet, or saves it" with scenarios {
   with_tool(() => {
     expect run_command("--seed 7") == CommandResult { stdout: sheet_of(:medium, 7) }
@@ -29,6 +32,13 @@ test "a random puzzle can be made again from the seed on its sheet" with scenari
     first = run_command("--level easy")
     expect first.stdout.contains("Level: easy.")
     expect run_command("--level easy --seed {seed_on(first.stdout)}") == first
+  })
+}
+
+test "random seeds differ, and are below a million" with scenarios {
+  with_tool(() => {
+    seeds = List.filled_by(20, _ => seed_on(run_command("--level easy").stdout))
+    expect Set.of(seeds).size == 20 and seeds.all(seed => seed < 1_000_000)
   })
 }
 
@@ -76,36 +86,7 @@ test "known puzzles have their hints, and keys that lie in their answers' order"
   })
 }
 
-test "random seeds differ, and are below a million" with scenarios {
-  with_tool(() => {
-    seeds = List.filled_by(20, _ => seed_on(run_command("--level easy").stdout))
-    expect Set.of(seeds).size == 20 and seeds.all(seed => seed < 1_000_000)
-  })
-}
-
-test "a single puzzle can be on Letter paper" with scenarios {
-  with_tool(() => {
-    expect run_command("--level hard --seed 77 --paper letter --out sheet.svg --key key.svg")
-      == CommandResult {}
-    for svg in [saved("sheet.svg"), saved("key.svg")] {
-      expect svg.starts_with("<svg xmlns='http://www.w3.org/2000/svg' width='8.5in' height='11in' ")
-      expect not svg.contains("Puzzle") and not svg.contains("Name")
-    }
-
-    expect texts(saved("key.svg"))[1] == "G → F → A → C → B → E → H → D"
-  })
-}
-
-// All of a page from its heading on.
-fn drawing(svg: Str) -> Text {
-  svg.cut_text("<text ").1 else panic("the page has no heading")
-}
-
-test "paper changes nothing that's drawn" (level: Level, seed: u64) {
-  made = maker.make(level, seed)
-  expect drawing(sheet.draw(made, seed, :letter)) == drawing(sheet.draw(made, seed, :a4))
-  expect drawing(key.draw(made, seed, :letter)) == drawing(key.draw(made, seed, :a4))
-}
+// A class set
 
 test "a class of thirty gets its sheets in one file, and its list and keys in another"
     with scenarios {
@@ -187,6 +168,34 @@ test "--list prints a line for each puzzle" with scenarios {
     ])
   })
 }
+
+// Paper
+
+test "a single puzzle can be on Letter paper" with scenarios {
+  with_tool(() => {
+    expect run_command("--level hard --seed 77 --paper letter --out sheet.svg --key key.svg")
+      == CommandResult {}
+    for svg in [saved("sheet.svg"), saved("key.svg")] {
+      expect svg.starts_with("<svg xmlns='http://www.w3.org/2000/svg' width='8.5in' height='11in' ")
+      expect not svg.contains("Puzzle") and not svg.contains("Name")
+    }
+
+    expect texts(saved("key.svg"))[1] == "G → F → A → C → B → E → H → D"
+  })
+}
+
+// All of a page from its heading on.
+fn drawing(svg: Str) -> Text {
+  svg.cut_text("<text ").1 else panic("the page has no heading")
+}
+
+test "paper changes nothing that's drawn" (level: Level, seed: u64) {
+  made = maker.make(level, seed)
+  expect drawing(sheet.draw(made, seed, :letter)) == drawing(sheet.draw(made, seed, :a4))
+  expect drawing(key.draw(made, seed, :letter)) == drawing(key.draw(made, seed, :a4))
+}
+
+// Outlines
 
 fn is_black_and_white(svg: Str) -> Bool { not_black_or_white(svg).is_empty() }
 
