@@ -6,15 +6,15 @@ In outlines, the printer mustn't be asked for any paint but black and white.
 On screen, a set's pages have to lie one below another.
 """
 import html
-import json
 import math
 import os
 import re
-import shutil
 import subprocess
 import zlib
 from concurrent.futures import ThreadPoolExecutor
 from pathlib import Path
+
+import browser
 
 PAPERS = {"a4": (595.3, 841.9), "letter": (612, 792)}  # in points
 
@@ -29,27 +29,14 @@ RUNS = [
     ("--level mixed --seed 1 --count 3 --paper letter --outline", "letter", 3, 4),
 ]
 
-MEASURE_PAGES = """<script>
+MEASURE_PAGES = """
 document.body.textContent = JSON.stringify([...document.querySelectorAll("svg:not(svg svg)")].map((page) => page.getBoundingClientRect()));
-</script>"""
-
-
-def browse(file, *options):
-    command = ["chromium", "--headless", "--no-sandbox", f"--user-data-dir={file.stem}", *options]
-    return subprocess.run([*command, file.resolve().as_uri()], check=True, capture_output=True, timeout=300).stdout.decode()
-
-
-def print_to_pdf(file):
-    pdf = file.with_suffix(".pdf")
-    browse(file, f"--print-to-pdf={pdf}")
-    return pdf.read_bytes()
+"""
 
 
 def check_screen(file, page_count):
-    measured = file.with_suffix(".measured.html")
-    measured.write_bytes(file.read_bytes() + MEASURE_PAGES.encode())
-    dom = browse(measured, "--window-size=2600,1400", "--dump-dom")  # Three pages would fit side by side.
-    boxes = json.loads(dom.split("<body>")[1].split("</body>")[0])
+    # In this window, three pages would fit side by side.
+    boxes = browser.ask(f"{file.stem}-on-screen", file.read_text(encoding="utf-8"), MEASURE_PAGES, window_width=2600)
     assert len(boxes) == page_count
     for above, below in zip(boxes, boxes[1:]):
         assert above["left"] == below["left"] and above["top"] < above["bottom"] <= below["top"], (above, below)
@@ -117,7 +104,7 @@ class Pdf:
 
 def check(file, paper, side_count, is_outlined):
     pages = re.split("<svg xmlns=", file.read_text(encoding="utf-8"))[1:]
-    pdf = Pdf(print_to_pdf(file))
+    pdf = Pdf(browser.print_to_pdf(file))
     assert len(pdf.sides) == len(pages) == side_count, f"{file} has {len(pages)} pages on {len(pdf.sides)} sides"
 
     for number, (page, side) in enumerate(zip(pages, pdf.sides), 1):
@@ -134,9 +121,7 @@ def check(file, paper, side_count, is_outlined):
 
 
 def main():
-    if not shutil.which("chromium"):
-        Path(os.environ["SKIP_FILE"]).write_text("chromium isn't installed")
-        return
+    browser.skip_if_missing()
 
     checks = []
     for i, (options, paper, sheet_sides, key_sides) in enumerate(RUNS):

@@ -1,11 +1,9 @@
 #!/usr/bin/env python3
 """Solves the built program's sheets from what a browser draws, and compares that with their keys."""
-import html
 import json
 import math
 import os
 import re
-import shutil
 import subprocess
 import sys
 from collections import Counter
@@ -13,6 +11,8 @@ from concurrent.futures import ThreadPoolExecutor
 from itertools import combinations
 from pathlib import Path
 from xml.etree import ElementTree
+
+import browser
 
 ANSWERS = {
     ("easy", 19): "DACBE", ("easy", 110): "BADCE", ("easy", 63): "ECDAB",
@@ -52,13 +52,7 @@ def look_at(name, options, pages):
     templates = "".join(f"<template>{page}</template>" for page in pages)
     script = f"const IS_OUTLINED = {json.dumps('--outline' in options)};"
     script += "".join(Path(__file__).with_name(name).read_text() for name in ["paint.js", "marks.js", "outlines.js", "look.js"])
-    page = Path(f"{name}.html").resolve()
-    page.write_text(f"<meta charset=utf-8><body>{templates}<script>{script}</script>", encoding="utf-8")
-    flags = ["--headless", "--no-sandbox", "--window-size=900,1400", f"--user-data-dir={name}"]
-    dom = subprocess.run(
-        ["chromium", *flags, "--dump-dom", page.as_uri()], check=True, capture_output=True, timeout=300
-    ).stdout.decode()
-    return json.loads(html.unescape(dom.split("<body>")[1].split("</body>")[0]))
+    return browser.ask(name, f"<meta charset=utf-8><body>{templates}", script, window_width=900)
 
 
 def is_earlier(prop, first, second):
@@ -349,9 +343,7 @@ def solve_set(paper, *options):
 
 
 def main():
-    if not shutil.which("chromium"):
-        Path(os.environ["SKIP_FILE"]).write_text("chromium isn't installed")
-        return
+    browser.skip_if_missing()
 
     # Painting is slow, so each level, each set and each half of the outlines has a browser of its own.
     with ThreadPoolExecutor() as pool:
