@@ -1,38 +1,14 @@
-// Runs in the browser for solve.py. It shows each <template>'s page in turn, and reports what's
-// really on top at each point, without knowing the program's geometry. solve.py sets IS_OUTLINED.
+// Shows each <template>'s page in turn, and reports what's really on top at each point, without knowing
+// the program's geometry.
+//
+// solve.py calls `reportOnPages`. This uses geometry.js, and has paint.js, marks.js and outlines.js look
+// at the pixels.
 
-function samplePoints(element, steps) {
-  const box = element.getBoundingClientRect();
-  const points = [];
-  for (let i = 0.5; i < steps; i++) {
-    for (let j = 0.5; j < steps; j++) {
-      points.push([box.left + (box.width * i) / steps, box.top + (box.height * j) / steps]);
-    }
-  }
-  return points;
-}
-
-const pointsAlong = (line, steps) =>
-  Array.from({ length: steps }, (_, i) => line.getPointAtLength((line.getTotalLength() * i) / steps));
 const isOnTop = (element, point) => element.contains(document.elementFromPoint(...point));
 const nameOf = (prop) => prop.classList[1];
-const all = (selector, within = document) => [...within.querySelectorAll(selector)];
 const countables = (prop) => all(".count", prop);
-const middleOf = (element) => samplePoints(element, 1)[0];
-const xOf = (element) => middleOf(element)[0];
-const millimeters = (pixels) => (pixels * 25.4) / 96;
 const isInView = (thing) => samplePoints(thing, 4).some((point) => isOnTop(thing, point));
 const isGlimpsed = (prop) => samplePoints(prop, 12).some((point) => isOnTop(prop, point));
-
-// An element's box, in millimeters from the top left corner of the paper.
-function areaOf(element) {
-  const paper = document.body.firstElementChild.getBoundingClientRect();
-  const box = element.getBoundingClientRect();
-  return {
-    left: millimeters(box.left - paper.left), right: millimeters(box.right - paper.left),
-    top: millimeters(box.top - paper.top), bottom: millimeters(box.bottom - paper.top),
-  };
-}
 
 // Whether all of an element is inside the <svg> that clips it.
 function fitsIn(element, svg) {
@@ -79,14 +55,15 @@ function touches(ring, badge) {
 
 // A reader matches a number to a ring by its color, and by its touching the ring. In outlines,
 // there's only the touch to go by.
-function lookAtRing(ring, print, props) {
+function lookAtRing(ring, print, props, style) {
   const area = ring.getBoundingClientRect();
   const isOnRing = (badge) => {
     const [x, y] = middleOf(badge);
     return area.left < x && x < area.right && area.top < y && y < area.bottom;
   };
   const color = getComputedStyle(ring).stroke;
-  const isMatch = (badge) => (IS_OUTLINED ? touches(ring, badge) : isOnRing(badge) && getComputedStyle(badge).fill === color);
+  const isMatch = (badge) =>
+    style === "outline" ? touches(ring, badge) : isOnRing(badge) && getComputedStyle(badge).fill === color;
   const badges = all(".badge", print).filter(isMatch);
   return { numbers: badges.map(numberOn), props: propsInside(ring, props) };
 }
@@ -122,22 +99,29 @@ function answerRow() {
     .map((element) => element.textContent || "box");
 }
 
-function lookAtPrint(print, isKey) {
+function lookAtPrint(print) {
   const picture = print.querySelector(".picture");
-  const props = all(".prop", picture);
   const letter = print.querySelector(".letter");
   const border = picture.nextElementSibling;  // The picture's own box takes in what's cropped.
-  const seen = { letter: letter.textContent, letterArea: areaOf(letter), area: areaOf(border), source: picture.outerHTML };
-  if (isKey) {
-    seen.rings = all(".link", print).map((link) => lookAtRing(link.lastChild, print, props));
-    seen.counts = Object.fromEntries(props.map((prop) => [nameOf(prop), countables(prop).filter(isInView).length]));
-  } else {
-    seen.props = Object.fromEntries(props.map((prop) => [nameOf(prop), lookAtProp(prop, picture)]));
-  }
-  return seen;
+  return { letter: letter.textContent, letterArea: areaOf(letter), area: areaOf(border), source: picture.outerHTML };
 }
 
-function lookAtKey() {
+function lookAtSheetPrint(print) {
+  const picture = print.querySelector(".picture");
+  const props = all(".prop", picture).map((prop) => [nameOf(prop), lookAtProp(prop, picture)]);
+  return { ...lookAtPrint(print), props: Object.fromEntries(props) };
+}
+
+function lookAtKeyPrint(print, style) {
+  const props = all(".picture .prop", print);
+  return {
+    ...lookAtPrint(print),
+    rings: all(".link", print).map((link) => lookAtRing(link.lastChild, print, props, style)),
+    counts: Object.fromEntries(props.map((prop) => [nameOf(prop), countables(prop).filter(isInView).length])),
+  };
+}
+
+function lookAtKey(style) {
   return {
     order: document.querySelector(".order").textContent,
     reasons: all(".reason").map((reason) => ({
@@ -145,7 +129,7 @@ function lookAtKey() {
       words: reason.textContent,
       area: areaOf(reason),
     })),
-    prints: all(".print").map((print) => lookAtPrint(print, true)),
+    prints: all(".print").map((print) => lookAtKeyPrint(print, style)),
   };
 }
 
@@ -154,7 +138,7 @@ function lookAtSheet() {
     legend: all(".legend").map(lookAtLegendEntry),
     arrowsPointRight: all(".arrow").map(pointsRight),
     answerRow: answerRow(),
-    prints: all(".print").map((print) => lookAtPrint(print, false)),
+    prints: all(".print").map(lookAtSheetPrint),
   };
 }
 
@@ -169,32 +153,47 @@ function lookAtAdditions() {
 }
 
 // The marking list is nothing but text.
-function lookAtContents() {
-  if (document.querySelector(".order")) return lookAtKey();
+function lookAtContents(style) {
+  if (document.querySelector(".order")) return lookAtKey(style);
   return document.querySelector(".box") ? lookAtSheet() : {};
 }
 
-const pages = all("template").map((template) => {
-  document.body.replaceChildren(template.content);
+// All that can be told of a page without painting it.
+function lookAtLayout(page, style) {
   const lowest = all("text").reduce((a, b) => (middleOf(a)[1] > middleOf(b)[1] ? a : b));
-  const page = document.body.firstElementChild;
-  const shown = all(".prop").filter(isGlimpsed);
-  const hidden = all(".prop").filter((prop) => !shown.includes(prop));
-  const things = [...shown, ...all(".legend")].flatMap(countables);
   return {
     paper: areaOf(page),
     stretch: page.getScreenCTM().a / page.getScreenCTM().d,
     foot: lowest.textContent,
-    comparePaint: startPainting(page, hidden, things),
-    lookAtOutlines: IS_OUTLINED ? startOutlines(page, things) : () => null,
-    lookAtMarks: startMarks(page, all("text"), all(".link > :last-child, .box, .arrow, path.name")),
     ...lookAtAdditions(),
-    ...lookAtContents(),
+    ...lookAtContents(style),
   };
-});
+}
 
-// The page isn't loaded until all of paint.js's pictures are.
-window.onload = () => {
-  const seen = pages.map((page) => ({ ...page, ...page.lookAtMarks(), paint: page.comparePaint(), outlines: page.lookAtOutlines() }));
-  document.body.textContent = JSON.stringify(seen);
-};
+// Returns a function that looks at the page's pixels, which can be called once its pictures have loaded.
+function startPixels(page, style) {
+  const shown = all(".prop").filter(isGlimpsed);
+  const hidden = all(".prop").filter((prop) => !shown.includes(prop));
+  const things = [...shown, ...all(".legend")].flatMap(countables);
+  const comparePaint = startPainting(page, hidden, things);
+  const lookAtOutlines = style === "outline" ? startOutlines(page, things) : () => null;
+  const lookAtMarks = startMarks(page, all("text"), all(".link > :last-child, .box, .arrow, path.name"));
+  return () => ({ ...lookAtMarks(), paint: comparePaint(), outlines: lookAtOutlines() });
+}
+
+// Replaces the body with a report on each page, in JSON. The style is "color" or "outline".
+function reportOnPages(style) {
+  const layouts = [];
+  const pixelLooks = [];
+  for (const template of all("template")) {
+    document.body.replaceChildren(template.content);
+    const page = document.body.firstElementChild;
+    layouts.push(lookAtLayout(page, style));
+    pixelLooks.push(startPixels(page, style));
+  }
+
+  // The window isn't loaded until all of the pictures are.
+  window.onload = () => {
+    document.body.textContent = JSON.stringify(layouts.map((layout, i) => ({ ...layout, ...pixelLooks[i]() })));
+  };
+}

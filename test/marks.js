@@ -1,8 +1,7 @@
-// Runs in the browser with paint.js. It paints a page with and without its marks, which are its text
-// and the lines that a reader needs, to see whether each stands out from what's behind it.
-
-// At this size, even the thinnest stroke of a character fills some pixels.
-const ZOOM = 3;
+// Paints a page with and without its marks, which are its text and the lines that a reader needs, to
+// see whether each stands out from what's behind it.
+//
+// look.js calls `startMarks`. This uses geometry.js and pixels.js.
 
 // Shows just the text, whole and in black, to say where its ink ought to be.
 const STENCIL_STYLE = `
@@ -14,11 +13,6 @@ function stencilOf(page) {
   const copy = page.cloneNode(true);
   copy.appendChild(document.createElementNS(page.namespaceURI, "style")).textContent = STENCIL_STYLE;
   return imageOf(copy);
-}
-
-function colorAt(pixels, [x, y]) {
-  const at = 4 * (y * pixels.width + x);
-  return [pixels.data[at], pixels.data[at + 1], pixels.data[at + 2]];
 }
 
 function luminance(color) {
@@ -34,17 +28,6 @@ function standsOut(color, behind) {
 }
 
 const isAlike = (color, other) => color.every((level, i) => Math.abs(level - other[i]) <= 48);
-const shareOf = (items, test) => items.filter(test).length / Math.max(items.length, 1);
-
-// Returns a function from an element's own coordinates to a pixel of the zoomed page.
-function pixelFinder(element, page) {
-  const origin = page.getBoundingClientRect();
-  const toScreen = element.getScreenCTM();
-  return (x, y) => {
-    const point = new DOMPoint(x, y).matrixTransform(toScreen);
-    return [Math.floor((point.x - origin.x) * ZOOM), Math.floor((point.y - origin.y) * ZOOM)];
-  };
-}
 
 // The first and last pixel of each character's box. Text that isn't displayed has none.
 function characterBoxes(text, page) {
@@ -54,14 +37,6 @@ function characterBoxes(text, page) {
     const box = text.getExtentOfChar(i);
     return [[toPixel(box.x, box.y), toPixel(box.x + box.width, box.y + box.height)]];
   });
-}
-
-function pixelsIn([[left, top], [right, bottom]]) {
-  const pixels = [];
-  for (let y = top; y <= bottom; y++) {
-    for (let x = left; x <= right; x++) pixels.push([x, y]);
-  }
-  return pixels;
 }
 
 function measureText(text, page) {

@@ -1,6 +1,7 @@
-// Runs in the browser with marks.js. It paints a page that's in outlines, to see that it's nothing
-// but black lines on white, that each thing to count has a line around it, and that the lemonade's
-// bubbles show.
+// Paints a page that's in outlines, to see that it's nothing but black lines on white, that each thing
+// to count has a line around it, and that the lemonade's bubbles show.
+//
+// look.js calls `startOutlines`. This uses geometry.js and pixels.js.
 
 const isDark = (color) => color[0] < 128;
 

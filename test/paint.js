@@ -1,27 +1,7 @@
-// Runs in the browser with look.js. What's on top at a point may still be see-through, or too faint
-// to see, so this paints a page with some things left out, and compares the pixels.
-
-// Starts to load a picture of the page.
-function imageOf(page) {
-  const image = new Image();
-  image.src = "data:image/svg+xml," + encodeURIComponent(new XMLSerializer().serializeToString(page));
-  return image;
-}
-
-function imageWithout(page, elements) {
-  for (const element of elements) element.setAttribute("display", "none");
-  const image = imageOf(page);
-  for (const element of elements) element.removeAttribute("display");
-  return image;
-}
-
-function pixelsOf(image, zoom = 1) {
-  const [width, height] = [image.width * zoom, image.height * zoom];
-  const canvas = new OffscreenCanvas(width, height).getContext("2d", { willReadFrequently: true });
-  canvas.scale(zoom, zoom);
-  canvas.drawImage(image, 0, 0);  // Giving a size would stretch the page to a whole number of pixels.
-  return canvas.getImageData(0, 0, width, height);
-}
+// What's on top at a point may still be see-through, or too faint to see, so this paints a page with
+// some things left out, and compares the pixels.
+//
+// look.js calls `startPainting`. This uses geometry.js and pixels.js.
 
 // The pixels of an area that differ by more than `tolerance`, out of 255, in some color.
 function changedPixels(before, after, area, tolerance) {

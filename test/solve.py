@@ -1,6 +1,5 @@
 #!/usr/bin/env python3
 """Solves the built program's sheets from what a browser draws, and compares that with their keys."""
-import json
 import math
 import os
 import re
@@ -24,6 +23,9 @@ OUTLINED = [
 ]
 PUZZLES = sorted({(level, seed) for level in ["easy", "medium", "hard"] for seed in range(8)} | set(ANSWERS))
 PAPERS = {"a4": (210, 297), "letter": (215.9, 279.4)}  # in millimeters
+
+# Each of these uses only some of those before it.
+SCRIPTS = ["geometry.js", "pixels.js", "paint.js", "marks.js", "outlines.js", "look.js"]
 
 # These two grow, and the rest dwindle. Each sheet's legend has to say the same.
 GROWING = {"scarf", "painting"}
@@ -50,8 +52,8 @@ def make_pages(name, options, level, seed, paper):
 
 def look_at(name, options, pages):
     templates = "".join(f"<template>{page}</template>" for page in pages)
-    script = f"const IS_OUTLINED = {json.dumps('--outline' in options)};"
-    script += "".join(Path(__file__).with_name(name).read_text() for name in ["paint.js", "marks.js", "outlines.js", "look.js"])
+    style = "outline" if "--outline" in options else "color"
+    script = "".join(Path(__file__).with_name(file).read_text() for file in SCRIPTS) + f"reportOnPages('{style}');"
     return browser.ask(name, f"<meta charset=utf-8><body>{templates}", script, window_width=900)
 
 
