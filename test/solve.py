@@ -9,19 +9,37 @@ from collections import Counter
 from concurrent.futures import ThreadPoolExecutor
 from itertools import combinations
 from pathlib import Path
+from typing import NamedTuple
 from xml.etree import ElementTree
 
 import browser
 
+
+class Case(NamedTuple):
+    """What a sheet and its key were asked to be."""
+
+    level: str
+    seed: int
+    paper: str
+    style: str  # "color" or "outline"
+    number: int | None = None  # in a set
+
+
+LEVELS = ["easy", "medium", "hard"]
 ANSWERS = {
     ("easy", 19): "DACBE", ("easy", 110): "BADCE", ("easy", 63): "ECDAB",
     ("medium", 1): "CEBDAF", ("hard", 77): "GFACBEHD",
 }
-OUTLINED = [
-    ("easy", 158, "a4"), ("easy", 8, "letter"), ("medium", 1, "a4"), ("medium", 751, "letter"),
-    ("hard", 77, "letter"), *(("hard", seed, "a4") for seed in range(4)),
+IN_COLOR = [
+    *(Case(level, seed, "a4", "color") for level in LEVELS for seed in range(8) if (level, seed) not in ANSWERS),
+    *(Case(level, seed, paper, "color") for level, seed in ANSWERS for paper in ["a4", "letter"]),
 ]
-PUZZLES = sorted({(level, seed) for level in ["easy", "medium", "hard"] for seed in range(8)} | set(ANSWERS))
+IN_OUTLINES = [
+    Case("easy", 158, "a4", "outline"), Case("easy", 8, "letter", "outline"),
+    Case("medium", 1, "a4", "outline"), Case("medium", 751, "letter", "outline"),
+    Case("hard", 77, "letter", "outline"), *(Case("hard", seed, "a4", "outline") for seed in range(4)),
+]
+STYLE_OPTIONS = {"color": [], "outline": ["--outline"]}
 PAPERS = {"a4": (210, 297), "letter": (215.9, 279.4)}  # in millimeters
 
 # Each of these uses only some of those before it.
@@ -40,21 +58,22 @@ WORDS = {
 }
 
 
-def make_pages(name, options, level, seed, paper):
-    sheet, key = f"{name}-sheet.svg", f"{name}-key.svg"
-    arguments = ["--level", level, "--seed", str(seed), "--paper", paper, "--out", sheet, "--key", key]
-    subprocess.run([os.environ["PROGRAM"], *arguments, *options], check=True)
-    pages = [Path(name).read_text(encoding="utf-8") for name in [sheet, key]]
+def make_pages(job, case):
+    """A job is the work of one browser, and its files are named after it."""
+    sheet, key = Path(f"{job}-sheet.svg"), Path(f"{job}-key.svg")
+    options = ["--level", case.level, "--seed", str(case.seed), "--paper", case.paper, *STYLE_OPTIONS[case.style]]
+    subprocess.run([os.environ["PROGRAM"], *options, "--out", sheet, "--key", key], check=True)
+    pages = [file.read_text(encoding="utf-8") for file in [sheet, key]]
     for page in pages:
         ElementTree.fromstring(page)  # A viewer shows nothing of a file that isn't well formed.
     return pages
 
 
-def look_at(name, options, pages):
+def look_at(job, style, pages):
+    """Returns look.js's report on each page."""
     templates = "".join(f"<template>{page}</template>" for page in pages)
-    style = "outline" if "--outline" in options else "color"
     script = "".join(Path(__file__).with_name(file).read_text() for file in SCRIPTS) + f"reportOnPages('{style}');"
-    return browser.ask(name, f"<meta charset=utf-8><body>{templates}", script, window_width=900)
+    return browser.ask(job, f"<meta charset=utf-8><body>{templates}", script, window_width=900)
 
 
 def is_earlier(prop, first, second):
@@ -160,13 +179,13 @@ def check_ink(outlines):
     assert outlines["shareBlack"] < 0.1, f"{outlines['shareBlack']:.0%} of the page is black"
 
 
-def check_paint(page, thing_count):
+def check_paint(page, style, thing_count):
     """A hidden object has to leave no trace, and each thing that's counted has to be plain to see."""
     paint, outlines = page["paint"], page["outlines"]
     assert paint["fromHidden"] == 0, f"hidden objects show in {paint['fromHidden']} pixels"
     shares = paint["sharesPainted"]
     assert len(shares) == thing_count
-    if not outlines:
+    if style == "color":
         assert min(shares) > 0.25, f"a thing to count stands out in only {min(shares):.0%} of its area"
         return
 
@@ -223,10 +242,10 @@ def check_additions(sheet, key, number):
         assert label["right"] <= line["left"] and gap(label, line) < 3, "the line doesn't follow its label"
 
 
-def circled(photo, link, is_outlined):
+def circled(photo, link, style):
     """Returns the object in the ring that carries this link's number."""
     found = [ring["props"] for ring in photo["rings"] if ring["numbers"] == [str(link)]]
-    if is_outlined:
+    if style == "outline":
         # Two rings around the same object pass under both of their numbers, which misleads nobody.
         found = list({tuple(ring["props"]) for ring in photo["rings"] if str(link) in ring["numbers"]})
 
@@ -234,7 +253,8 @@ def circled(photo, link, is_outlined):
     return found[0][0]
 
 
-def check(level, seed, paper, sheet, key, number=None):
+def check(case, sheet, key):
+    level, seed, paper, style, number = case
     assert sheet["foot"] == key["foot"] == f"Level: {level}. Seed: {seed}.", (sheet["foot"], key["foot"])
 
     for page in [sheet, key]:
@@ -261,9 +281,9 @@ def check(level, seed, paper, sheet, key, number=None):
         counts[photo["letter"]] = {name: prop["count"] for name, prop in in_view.items()}
 
     in_photos = sum(sum(seen.values()) for seen in counts.values())
-    check_paint(sheet, in_photos + sum(sum(entry["counts"]) for entry in sheet["legend"]))
-    check_paint(key, in_photos)
-    if sheet["outlines"]:
+    check_paint(sheet, style, in_photos + sum(sum(entry["counts"]) for entry in sheet["legend"]))
+    check_paint(key, style, in_photos)
+    if style == "outline":
         measures = sum(seen.get("lemonade", 0) for seen in counts.values())
         check_bubbles(sheet, measures + sum(sum(entry["counts"]) for entry in sheet["legend"] if entry["name"] == "lemonade"))
         check_bubbles(key, measures)
@@ -293,55 +313,53 @@ def check(level, seed, paper, sheet, key, number=None):
     assert sum(len(photo["rings"]) for photo in key["prints"]) == 2 * len(key["reasons"])
     for link, reason in enumerate(key["reasons"], 1):
         first, second = answer[link - 1 : link + 1]
-        prop, again = (circled(photo, link, bool(key["outlines"])) for photo in key["prints"][link - 1 : link + 1])
+        prop, again = (circled(photo, link, style) for photo in key["prints"][link - 1 : link + 1])
         assert prop == again and is_earlier(prop, counts[first], counts[second]), f"link {link} proves nothing"
         ending = f"{WORDS[prop]}: {counts[first][prop]} in {first}, then {counts[second][prop]} in {second}."
         assert reason["words"].endswith(ending), f"{reason['words']!r} should end with {ending!r}"
     return {(prop, count) for seen in counts.values() for prop, count in seen.items()}
 
 
-def check_list(page, paper, lines):
+def check_list(page, paper, style, lines):
     """Read across and then down, a page of the marking list has to have just these lines."""
     check_paper(page, paper)
     check_texts(page["texts"], paper)
     words = [text["words"] for text in in_reading_order(page["texts"], paper)]
     assert words == " ".join(["Answers Puzzle Level Seed Answer", *lines]).split(), words
-    if page["outlines"]:
+    if style == "outline":
         check_ink(page["outlines"])
 
 
-def solve_level(level):
-    puzzles = [(*puzzle, "a4") for puzzle in PUZZLES] + [(*puzzle, "letter") for puzzle in ANSWERS]
-    return solve_singles(level, [puzzle for puzzle in puzzles if puzzle[0] == level])
-
-
-def solve_singles(name, puzzles, *options):
-    seen = look_at(name, options, [page for puzzle in puzzles for page in make_pages(name, options, *puzzle)])
+def solve_singles(job, cases):
+    """Returns each object and count that was in view. The cases have to be in one style."""
+    [style] = {case.style for case in cases}
+    seen = look_at(job, style, [page for case in cases for page in make_pages(job, case)])
     counted = set()
-    for puzzle, sheet, key in zip(puzzles, seen[::2], seen[1::2], strict=True):
-        print(*puzzle, *options, file=sys.stderr)
-        counted |= check(*puzzle, sheet, key)
+    for case, sheet, key in zip(cases, seen[::2], seen[1::2], strict=True):
+        print(case, file=sys.stderr)
+        counted |= check(case, sheet, key)
     return counted
 
 
-def solve_set(paper, *options):
+def solve_set(paper, style):
     """Looks at a full page of the list, and a puzzle of each level, with the longest numbers and seeds."""
     command = [os.environ["PROGRAM"], "--level", "mixed", "--count", "100", "--seed", "18446744073709550000"]
     lines = subprocess.run([*command, "--list"], check=True, capture_output=True, text=True).stdout.splitlines()
-    name = "".join([paper, *options])
-    files = [Path(f"{kind}-{name}.html") for kind in ["class", "keys"]]
-    subprocess.run([*command, *options, "--paper", paper, "--out", files[0], "--key", files[1]], check=True)
+    job = f"set-{paper}-{style}"
+    files = [Path(f"{job}-{kind}.html") for kind in ["class", "keys"]]
+    subprocess.run([*command, *STYLE_OPTIONS[style], "--paper", paper, "--out", files[0], "--key", files[1]], check=True)
     sheets, keys = (re.findall(r"<svg xmlns.*?</svg>(?=<svg xmlns|\n</body>)", file.read_text(encoding="utf-8"), re.S) for file in files)
 
     numbers = [1, 35, 100]
     pairs = [page for number in numbers for page in [sheets[number - 1], keys[3 + number - 1]]]
-    list_page, *seen = look_at(name, options, [keys[1], *pairs])
-    check_list(list_page, paper, lines[40:80])
+    list_page, *seen = look_at(job, style, [keys[1], *pairs])
+    check_list(list_page, paper, style, lines[40:80])
     for number, sheet, key in zip(numbers, seen[::2], seen[1::2], strict=True):
-        print(lines[number - 1], paper, *options, file=sys.stderr)
         listed_number, level, seed, answer = lines[number - 1].split()
+        case = Case(level, int(seed), paper, style, number)
+        print(case, file=sys.stderr)
         assert listed_number == str(number) and key["order"] == " → ".join(answer), "the list doesn't match the key"
-        check(level, seed, paper, sheet, key, number)
+        check(case, sheet, key)
 
 
 def main():
@@ -349,14 +367,15 @@ def main():
 
     # Painting is slow, so each level, each set and each half of the outlines has a browser of its own.
     with ThreadPoolExecutor() as pool:
-        singles, sets = pool.map(solve_level, ["easy", "medium", "hard"]), pool.map(solve_set, PAPERS)
-        outlined = pool.map(lambda half: solve_singles(f"outlined-{half}", OUTLINED[half::2], "--outline"), [0, 1])
-        outlined_set = pool.submit(solve_set, "letter", "--outline")
-        in_color, in_outlines = set().union(*singles), set().union(*outlined)
-        list(sets)
-        outlined_set.result()
+        in_color = [pool.submit(solve_singles, level, [case for case in IN_COLOR if case.level == level]) for level in LEVELS]
+        sets = [pool.submit(solve_set, *kind) for kind in [("a4", "color"), ("letter", "color"), ("letter", "outline")]]
+        in_outlines = [pool.submit(solve_singles, f"outline-{half}", IN_OUTLINES[half::2]) for half in [0, 1]]
 
-    for counted in [in_color, in_outlines]:
+    for solved in sets:
+        solved.result()
+
+    for jobs in [in_color, in_outlines]:
+        counted = set().union(*(solved.result() for solved in jobs))
         unseen = {(prop, count) for prop in WORDS for count in range(1, 7)} - counted
         assert not unseen, f"these puzzles never show {sorted(unseen)}, so add some"
 
