@@ -157,8 +157,11 @@ def check_layout(sheet, key, answer):
         assert is_below and distance(reason["area"], photo["area"]) < 10, f"{reason['words']!r} isn't under its photo"
 
 
-def check_instructions(sheet, props):
-    """The legend and the answer boxes have to tell the reader which way time runs."""
+def check_instructions(case, sheet, props):
+    """The hint has to be the level's, and the legend and the answer boxes have to say which way time runs."""
+    hint = "One thing is enough to tell you." if case.level == "easy" else "No one thing will tell you."
+    assert any(text["words"].endswith(f"? {hint}") for text in sheet["texts"]), "the hint is missing"
+
     assert sorted(entry["name"] for entry in sheet["legend"]) == sorted(props), "the legend isn't this party's"
     for entry in sheet["legend"]:
         prop, (left, right) = entry["name"], entry["counts"]
@@ -168,7 +171,9 @@ def check_instructions(sheet, props):
 
     photo_count = len(sheet["prints"])
     assert sheet["answerRow"] == ["First", *["box"] * photo_count, "Last"], sheet["answerRow"]
-    assert sheet["arrowsPointRight"] == [True] * (len(props) + photo_count - 1), "an arrow points back"
+    arrow_count = len(props) + photo_count - 1
+    assert sheet["arrowsPointRight"] == [True] * arrow_count, "an arrow points back"
+    check_lines(sheet["lines"], box=photo_count, arrow=arrow_count, name=1 if case.number else 0)
 
 
 def check_ink(outlines):
@@ -253,53 +258,21 @@ def circled(photo, link, style):
     return found[0][0]
 
 
-def check(case, sheet, key):
-    level, seed, paper, style, number = case
-    assert sheet["foot"] == key["foot"] == f"Level: {level}. Seed: {seed}.", (sheet["foot"], key["foot"])
-
-    for page in [sheet, key]:
-        check_paper(page, paper)
-        check_texts(page["texts"], paper)
-
-    check_additions(sheet, key, number)
-    hint = "One thing is enough to tell you." if level == "easy" else "No one thing will tell you."
-    assert any(text["words"].endswith(f"? {hint}") for text in sheet["texts"]), "the hint is missing"
-
-    # From here on, nothing goes by the order of the file.
-    sheet["prints"], key["prints"], key["reasons"] = (
-        in_reading_order(things, paper) for things in [sheet["prints"], key["prints"], key["reasons"]]
-    )
-    answer = key["order"].replace(" → ", "")
-    assert answer == ANSWERS.get((level, seed), answer), f"the answer has changed to {answer}"
-    check_layout(sheet, key, answer)
-
-    counts = {}
-    for photo in sheet["prints"]:
-        in_view = {name: prop for name, prop in photo["props"].items() if prop["isGlimpsed"]}
-        assert all(prop["isWhole"] for prop in in_view.values()), f"{photo['letter']} half hides something"
-        assert len(in_view) < len(photo["props"]), f"{photo['letter']} hides nothing"
-        counts[photo["letter"]] = {name: prop["count"] for name, prop in in_view.items()}
-
-    in_photos = sum(sum(seen.values()) for seen in counts.values())
-    check_paint(sheet, style, in_photos + sum(sum(entry["counts"]) for entry in sheet["legend"]))
-    check_paint(key, style, in_photos)
-    if style == "outline":
-        measures = sum(seen.get("lemonade", 0) for seen in counts.values())
-        check_bubbles(sheet, measures + sum(sum(entry["counts"]) for entry in sheet["legend"] if entry["name"] == "lemonade"))
-        check_bubbles(key, measures)
-
-    props = list(sheet["prints"][0]["props"])
-    check_instructions(sheet, props)
-    check_lines(sheet["lines"], box=len(answer), arrow=len(props) + len(answer) - 1, name=1 if number else 0)
+def check_links(key, style, answer, counts):
+    """Each link has to circle one object in both of its photos, and its caption has to give the true counts."""
+    assert [reason["number"] for reason in key["reasons"]] == [str(link) for link in range(1, len(answer))]
+    assert sum(len(photo["rings"]) for photo in key["prints"]) == 2 * len(key["reasons"])
     check_lines(key["lines"], link=2 * (len(answer) - 1))
-    assert list(orders(counts, props)) == [answer], f"{answer} isn't the one order for {counts}"
+    for link, reason in enumerate(key["reasons"], 1):
+        first, second = answer[link - 1 : link + 1]
+        prop, again = (circled(photo, link, style) for photo in key["prints"][link - 1 : link + 1])
+        assert prop == again and is_earlier(prop, counts[first], counts[second]), f"link {link} proves nothing"
+        ending = f"{WORDS[prop]}: {counts[first][prop]} in {first}, then {counts[second][prop]} in {second}."
+        assert reason["words"].endswith(ending), f"{reason['words']!r} should end with {ending!r}"
 
-    def are_enough(count):
-        return any(all(order == answer for order in orders(counts, some)) for some in combinations(props, count))
 
-    assert are_enough(1) == (level == "easy"), "one object is enough on the easy level alone"
-    assert not are_enough({"easy": 0, "medium": 2, "hard": 3}[level]), "too few objects are enough"
-
+def check_key_photos(sheet, key, answer, counts):
+    """The key has to have the sheet's own photos, with nothing in them hidden by its marks."""
     sources = {photo["letter"]: photo["source"] for photo in sheet["prints"]}
     assert [(photo["letter"], photo["source"]) for photo in key["prints"]] == [
         (letter, sources[letter]) for letter in answer
@@ -309,14 +282,72 @@ def check(case, sheet, key):
         uncovered = {name: count for name, count in photo["counts"].items() if count}
         assert uncovered == counts[photo["letter"]], f"the key's marks hide something in {photo['letter']}"
 
-    assert [reason["number"] for reason in key["reasons"]] == [str(link) for link in range(1, len(answer))]
-    assert sum(len(photo["rings"]) for photo in key["prints"]) == 2 * len(key["reasons"])
-    for link, reason in enumerate(key["reasons"], 1):
-        first, second = answer[link - 1 : link + 1]
-        prop, again = (circled(photo, link, style) for photo in key["prints"][link - 1 : link + 1])
-        assert prop == again and is_earlier(prop, counts[first], counts[second]), f"link {link} proves nothing"
-        ending = f"{WORDS[prop]}: {counts[first][prop]} in {first}, then {counts[second][prop]} in {second}."
-        assert reason["words"].endswith(ending), f"{reason['words']!r} should end with {ending!r}"
+
+def check_solution(level, props, answer, counts):
+    """The key's order has to be the only one, and to take as many objects as the level promises."""
+    assert list(orders(counts, props)) == [answer], f"{answer} isn't the one order for {counts}"
+
+    def are_enough(count):
+        return any(all(order == answer for order in orders(counts, some)) for some in combinations(props, count))
+
+    assert are_enough(1) == (level == "easy"), "one object is enough on the easy level alone"
+    assert not are_enough({"easy": 0, "medium": 2, "hard": 3}[level]), "too few objects are enough"
+
+
+def check_things(sheet, key, style, counts):
+    """Each thing that's counted, in the photos or the legend, has to show in the pixels."""
+    in_photos = sum(map(Counter, counts.values()), Counter())
+    in_legend = Counter({entry["name"]: sum(entry["counts"]) for entry in sheet["legend"]})
+    for page, things in [(sheet, in_photos + in_legend), (key, in_photos)]:
+        check_paint(page, style, things.total())
+        if style == "outline":
+            check_bubbles(page, things["lemonade"])
+
+
+def check_hiding(photo):
+    """A photo has to hide something, and leave nothing half in view."""
+    in_view = [prop for prop in photo["props"].values() if prop["isGlimpsed"]]
+    assert all(prop["isWhole"] for prop in in_view), f"{photo['letter']} half hides something"
+    assert len(in_view) < len(photo["props"]), f"{photo['letter']} hides nothing"
+
+
+def counts_in(photo):
+    return {name: prop["count"] for name, prop in photo["props"].items() if prop["isGlimpsed"]}
+
+
+def check_page(case, page):
+    """A sheet or a key has to fit its paper, be readable, and end with its level and seed."""
+    assert page["foot"] == f"Level: {case.level}. Seed: {case.seed}.", page["foot"]
+    check_paper(page, case.paper)
+    check_texts(page["texts"], case.paper)
+
+
+def as_read(page, paper):
+    """The page with its photos and captions in the order in which they lie, whatever their order in the file."""
+    return {**page, **{part: in_reading_order(page[part], paper) for part in ["prints", "reasons"] if part in page}}
+
+
+def solve(case, sheet, key):
+    """Reads a puzzle off its pages, and puts it through every check. Returns each object and count in view."""
+    sheet, key = as_read(sheet, case.paper), as_read(key, case.paper)
+    props = list(sheet["prints"][0]["props"])
+    counts = {photo["letter"]: counts_in(photo) for photo in sheet["prints"]}
+    answer = key["order"].replace(" → ", "")
+    assert answer == ANSWERS.get((case.level, case.seed), answer), f"the answer has changed to {answer}"
+
+    for page in [sheet, key]:
+        check_page(case, page)
+    check_additions(sheet, key, case.number)
+    check_layout(sheet, key, answer)
+
+    for photo in sheet["prints"]:
+        check_hiding(photo)
+    check_things(sheet, key, case.style, counts)
+    check_instructions(case, sheet, props)
+    check_solution(case.level, props, answer, counts)
+
+    check_key_photos(sheet, key, answer, counts)
+    check_links(key, case.style, answer, counts)
     return {(prop, count) for seen in counts.values() for prop, count in seen.items()}
 
 
@@ -337,7 +368,7 @@ def solve_singles(job, cases):
     counted = set()
     for case, sheet, key in zip(cases, seen[::2], seen[1::2], strict=True):
         print(case, file=sys.stderr)
-        counted |= check(case, sheet, key)
+        counted |= solve(case, sheet, key)
     return counted
 
 
@@ -359,7 +390,7 @@ def solve_set(paper, style):
         case = Case(level, int(seed), paper, style, number)
         print(case, file=sys.stderr)
         assert listed_number == str(number) and key["order"] == " → ".join(answer), "the list doesn't match the key"
-        check(case, sheet, key)
+        solve(case, sheet, key)
 
 
 def main():
