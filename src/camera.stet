@@ -16,15 +16,15 @@ pub data Rect { left: Int, top: Int, right: Int, bottom: Int }
 pub fn Rect.width(self) -> Int { @right - @left }
 pub fn Rect.height(self) -> Int { @bottom - @top }
 
-// Whether this has the shape of a print. A frame of another shape would be widened to fill its
-// print, and so would show what it's taken to crop.
+// Whether this has the shape of a picture. A frame of another shape would be widened to fill its
+// picture, and so would show what it's taken to crop.
 pub fn Rect.is_three_by_two(self) -> Bool {
-  claim result == has_print_shape(self)
+  claim result == has_picture_shape(self)
 
   @width() > 0 and @width() * 2 == @height() * 3
 }
 
-pub spec fn has_print_shape(rect: Rect) -> Bool {
+pub spec fn has_picture_shape(rect: Rect) -> Bool {
   rect.left < rect.right and (rect.right - rect.left) * 2 == (rect.bottom - rect.top) * 3
 }
 

@@ -2,6 +2,7 @@
 // Link n, counted from 1, joins the photos at indexes n - 1 and n.
 import markup
 import ./camera
+import ./card
 import ./class_set { Entry }
 import ./coloring { Style }
 import ./marking_list
@@ -30,14 +31,14 @@ pub fn draw_set(entries: [Entry], paper: Paper, style: Style) -> Text uses nothi
 fn draw_page(made: Puzzle, seed: u64, paper: Paper, style: Style, additions: Html) -> Html {
   count = made.photos.size
   var parts = List<Html>()
-  for index, slot in page.slots(count, 114, 1140, 34) {
+  for index, slot in card.slots(count, 114, 1140, 34) {
     photo = made.photos[index]
     marks = circles(made, index, style)
-    parts.push(page.print(made.props, photo, made.places[index], slot, 0.0, style, marks))
+    parts.push(card.draw(made.props, photo, made.places[index], slot, 0.0, style, marks))
     if index + 1 < count { parts.push(caption(made, index + 1, slot, style)) }
   }
 
-  order = made.places.map(place => "{page.letter(place)}").join(" → ")
+  order = made.places.map(place => "{card.label(place)}").join(" → ")
   page.of_puzzle("The Snapshots in Order", made.level, seed, paper, style, """
     <text class='order' x='{page.center}' y='92' font-size='24' font-weight='bold'>{order}</text>
     <text x='{page.center}' y='114'>Each pair of circles with the same number shows why one photo comes before the next.</text>
@@ -94,7 +95,7 @@ fn badge(link: Int, style: Style) -> Html {
     """
 }
 
-fn caption(made: Puzzle, link: Int, under: page.Slot, style: Style) -> Html {
+fn caption(made: Puzzle, link: Int, under: card.Slot, style: Style) -> Html {
   """
     <g transform='translate({under.x - 160} {(under.bottom() + 17.0).to_fixed(1)})'>{badge(link, style)}
     <text class='reason' x='16' y='5' font-size='14' text-anchor='start'>{reason(made, link)}</text></g>
@@ -106,8 +107,8 @@ fn reason(made: Puzzle, link: Int) -> Text {
   prop = made.props[station]
   was = prop_art.count_at(prop, made.photos[link - 1].stages[station])
   now = prop_art.count_at(prop, made.photos[link].stages[station])
-  first = page.letter(made.places[link - 1])
-  second = page.letter(made.places[link])
+  first = card.label(made.places[link - 1])
+  second = card.label(made.places[link])
   "{what_to_count(prop)}: {was} in {first}, then {now} in {second}."
 }
 

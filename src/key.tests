@@ -1,6 +1,8 @@
 import ./maker
 import ./puzzle { Level }
-import ./svg_reading { letters_on_paper, not_black_or_white, pages, placing, text_colors, texts }
+import ./svg_reading {
+  cards, letters_on_paper, not_black_or_white, pages, placing, text_colors, texts,
+}
 
 test "the key has the photos in order, with a circle for each of their links" (
   level: Level,
@@ -9,14 +11,14 @@ test "the key has the photos in order, with a circle for each of their links" (
 ) {
   made = maker.make(level, seed)
   svg = draw(made, seed, style: style)
-  prints = svg.split_text("class='print'").list()[1..]
-  expect prints.size == level.photo_count
-  for index, print in prints {
-    expect print.contains(
+  drawn = cards(svg)
+  expect drawn.size == level.photo_count
+  for index, shown in drawn {
+    expect shown.contains(
       picture.draw(made.props, made.photos[index], made.places[index], style).text()
     )
-    links = print.split_text("class='link ").list()[1..]
-    expect links.size == if index == 0 or index == prints.size - 1 { 1 } else { 2 }
+    links = shown.split_text("class='link ").list()[1..]
+    expect links.size == if index == 0 or index == drawn.size - 1 { 1 } else { 2 }
     for i, link in links {
       station = made.clues[max(index - 1, 0) + i]
       expect made.photos[index].view.shows(station)
@@ -47,7 +49,7 @@ test "the key gives the order, numbers its links from 1, and ends with its level
   expect letters_on_paper(svg) == letters.join("")
 
   // After each photo's letter come the numbers on its circles, and then the line below it.
-  for index, print in svg.split_text("class='print'").list()[1..] {
+  for index, shown in cards(svg) {
     var expected: List<Text> = [letters[index]]
     if index > 0 { expected.push("{index}") }
     if index + 1 < letters.size {
@@ -56,7 +58,7 @@ test "the key gives the order, numbers its links from 1, and ends with its level
       expected.push("Level: {level.name}. Seed: {seed}.")
     }
 
-    expect texts(print) == expected
+    expect texts(shown) == expected
   }
 }
 

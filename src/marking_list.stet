@@ -1,5 +1,6 @@
 // A set's answers, with a row for each puzzle.
 import markup
+import ./card
 import ./class_set { Entry }
 import ./coloring { Style }
 import ./page { Paper }
@@ -10,7 +11,7 @@ const rows_per_page = 40
 const columns = [170, 270, 445, 640]
 
 fn cells(entry: Entry) -> List<Text> {
-  answer = entry.puzzle.places.map(place => "{page.letter(place)}").join("")
+  answer = entry.puzzle.places.map(place => "{card.label(place)}").join("")
   ["{entry.number}", "{entry.puzzle.level.name}", "{entry.seed}", answer]
 }
 

@@ -1,9 +1,7 @@
-// What the sheet and the key share: a page, with photos laid out on it in two columns.
+// What the sheet, the key and the marking list share: a page with a heading.
 import markup
 import ./coloring { Style }
-import ./evidence { Photo }
-import ./picture
-import ./puzzle { Level, Prop }
+import ./puzzle { Level }
 
 pub type Paper = a4 | letter
 
@@ -110,62 +108,5 @@ pub fn headed(title: Str, paper: Paper, style: Style, body: Html) -> Html {
     <text x='{center}' y='60' font-size='32' font-weight='bold'>{title}</text>
     {body}
     </svg>
-    """
-}
-
-// The letter of the photo that has this place on the sheet.
-pub fn letter(place: Int) -> Char { Char(u8(Int('A') + place)) }
-
-// A print has a white border, which is wider on the left to hold its letter.
-const card_width = picture.width + 44
-const card_height = picture.height + 16
-
-// Where a print goes: its middle, and how much it's scaled.
-pub data Slot { x: Int, y: Int, scale: F64 }
-
-pub fn Slot.bottom(self) -> F64 { F64(@y) + @scale * F64(card_height) / 2.0 }
-
-// A page is read from left to right, and then down.
-spec fn is_read_before(first: Slot, second: Slot) -> Bool {
-  first.y < second.y or (first.y == second.y and first.x < second.x)
-}
-
-// Lays out prints between `top` and `bottom`, with at least `gap` between rows. An odd one out is
-// centered.
-pub fn slots(count: Size, top: Int, bottom: Int, gap: Int) -> List<Slot> {
-  require bottom - top >= count  // Each row has some height.
-  claim result.size == count
-  claim every later in 0..count, earlier in 0..later {
-    is_read_before(result[earlier], result[later])
-  }
-
-  column_width = center - margin
-  row_height = (bottom - top) / count.ceil_div(2)
-  scale = min(F64(column_width - 14) / F64(card_width), F64(row_height - gap) / F64(card_height))
-  List.filled_by(count, i => {
-    is_alone = i == count - 1 and i % 2 == 0
-    x = if is_alone { center } else { margin + column_width * (i % 2) + column_width / 2 }
-    Slot { x, y: top + row_height * (i / 2) + row_height / 2, scale }
-  })
-}
-
-// Draws the print of the photo that has this place on the sheet. `marks` go on top of its picture,
-// in the picture's coordinates.
-pub fn print(
-  props: [Prop],
-  photo: Photo,
-  place: Int,
-  slot: Slot,
-  degrees: F64,
-  style: Style,
-  marks: Html,
-) -> Html {
-  """
-    <g class='print' transform='translate({slot.x} {slot.y}) rotate({degrees}) scale({slot.scale.to_fixed(3)}) translate({-card_width / 2} {-card_height / 2})'>
-    {style.choose("<rect x='3' y='3' width='{card_width}' height='{card_height}' rx='3' fill='#ddd5cb'/>")}
-    <rect width='{card_width}' height='{card_height}' rx='3' fill='{style.fill("#fffdf8")}' stroke='{style.stroke("#a89c8f")}'/>
-    <text class='letter' x='18' y='36' font-size='28' font-weight='bold'>{letter(place)}</text>
-    <g transform='translate(36 8)'>{picture.draw(props, photo, place, style)}
-    <rect width='{picture.width}' height='{picture.height}' fill='none' stroke='{style.stroke("#a89c8f")}'/>{marks}</g></g>
     """
 }

@@ -13,7 +13,7 @@ pub const height = 240
 
 // A picture has the shape of every frame, so it shows no more of the room than the frame does.
 pub proof fn a_frame_fills_its_picture(frame: Rect) {
-  require camera.has_print_shape(frame)
+  require camera.has_picture_shape(frame)
 
   claim (frame.right - frame.left) * height == (frame.bottom - frame.top) * width
 }

@@ -59,7 +59,7 @@ pub type Puzzle {
   claim every photo in @photos, station in 0..@props.size {
     photo.view.shows(station) or photo.view.hides(station)
   }
-  claim every photo in @photos { camera.has_print_shape(photo.view.frame) }
+  claim every photo in @photos { camera.has_picture_shape(photo.view.frame) }
   // Each photo has its own place on the sheet, and those aren't in order or in reverse.
   claim evidence.is_ranking(@places, @photos.size)
   claim any i in 0..@places.size { @places[i] != i }

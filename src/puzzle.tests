@@ -158,7 +158,7 @@ test "a photo can't show part of an object" {
   expect draft.checked() fails Flaw.half_hidden
 }
 
-test "a frame has the shape of its print" {
+test "a frame has the shape of its picture" {
   var draft = fair_draft()
   draft.photos[2].view.frame.bottom += each(-1, 1)
   expect draft.checked() fails Flaw.misshapen_frame

@@ -1,5 +1,6 @@
 // The page that the reader gets.
 import markup
+import ./card
 import ./class_set { Entry }
 import ./coloring { Style }
 import ./evidence { Photo }
@@ -10,7 +11,7 @@ import ./puzzle { Level, Prop, Puzzle }
 
 const title = "Put the Snapshots in Order"
 
-// How far each print is turned, by its place on the sheet.
+// How far each card is turned, by its place on the sheet.
 const tilts = [-1.4, 1.0, 0.9, -1.2, -0.7, 1.4, 1.2, -0.8]
 
 pub fn draw(made: Puzzle, seed: u64, paper: Paper = :a4, style: Style = :color) -> Text
@@ -47,15 +48,15 @@ fn draw_shuffled(
   style: Style,
   additions: Html,
 ) -> Html {
-  var prints = List<Html>()
-  for place, slot in page.slots(photos.size, 214, 1088, 14) {
-    prints.push(page.print(props, photos[place], place, slot, tilts[place], style, ""))
+  var cards = List<Html>()
+  for place, slot in card.slots(photos.size, 214, 1088, 14) {
+    cards.push(card.draw(props, photos[place], place, slot, tilts[place], style, ""))
   }
 
   page.of_puzzle(title, level, seed, paper, style, """
     <text x='{page.center}' y='86'>Oops! Somebody dropped the party photos. In what order were they taken? {advice(level)}</text>
     <text x='{page.center}' y='106'>Count the things below. They may pause, but they never go back. The guests and the cat prove nothing.</text>
-    {legend(props, style)}{prints}{answer_boxes(photos.size, style)}{additions}
+    {legend(props, style)}{cards}{answer_boxes(photos.size, style)}{additions}
     """)
 }
 

@@ -2,7 +2,7 @@ import ./camera { Station }
 import ./maker
 import ./solving { is_enough }
 import ./svg_reading {
-  attribute_names, between, letters_on_paper, not_black_or_white, open_tags, pages, placing,
+  attribute_names, between, cards, letters_on_paper, not_black_or_white, open_tags, pages, placing,
   text_colors, texts, x_at,
 }
 
@@ -13,11 +13,11 @@ test "the sheet has the photos in their shuffled places, lettered from A" (
 ) {
   made = maker.make(level, seed)
   svg = draw(made, seed, style: style)
-  prints = svg.split_text("class='print'").list()[1..]
-  expect prints.size == level.photo_count
+  drawn = cards(svg)
+  expect drawn.size == level.photo_count
   for index, place in made.places {
-    expect prints[place].contains(picture.draw(made.props, made.photos[index], place, style).text())
-    expect prints[place].contains(">{"ABCDEFGH"[place..place + 1]}</text>")
+    expect drawn[place].contains(picture.draw(made.props, made.photos[index], place, style).text())
+    expect drawn[place].contains(">{"ABCDEFGH"[place..place + 1]}</text>")
   }
 }
 
@@ -29,7 +29,7 @@ test "on paper, the sheet reads from A, which is never the answer or its reverse
   on_paper = letters_on_paper(draw(made, seed))
   expect on_paper == "ABCDEFGH"[..level.photo_count]
 
-  answer = made.places.map(place => "{page.letter(place)}")
+  answer = made.places.map(place => "{card.label(place)}")
   expect on_paper != answer.join("") and on_paper != answer.reversed().join("")
 }
 
@@ -119,7 +119,7 @@ test "every sentence on a sheet is true of its puzzle" (seed: u64) {
   // Other tests read these, which aren't sentences.
   labels: List<Text> = ["Put the Snapshots in Order", "First", "Last"]
     + made.props.map(prop => "{how_it_changes(prop)}")
-    + made.places.map(place => "{page.letter(place)}")
+    + made.places.map(place => "{card.label(place)}")
   said = texts(draw(made, seed)).filter(words => not labels.has(words))
   expect said.flat_map(words => sentences(words)).filter(one => not is_true_of(made, seed, one))
     == []

@@ -79,15 +79,19 @@ pub fn x_at(svg: Str, marker: Str) -> Int {
     else panic("x isn't a whole number")
 }
 
-// The letters of the prints, by where their middles lie: from left to right, and then down.
-pub fn letters_on_paper(svg: Str) -> Text {
-  prints = svg.split_text("class='print'").list()[1..]
-  prints.sorted_by(print => down_and_across(print)).map(print => texts(print)[0]).join("")
+// Each card in the order of the file, with all that follows it up to the next one.
+pub fn cards(svg: Str) -> List<Text> {
+  svg.split_text("class='print'").list()[1..].map(card => "{card}")
 }
 
-fn down_and_across(print: Str) -> (Int, Int) {
-  [x, y] = between(print, "translate(", ")").words().filter_map(word => word.to_int())
-    else panic("a print isn't moved by two whole numbers")
+// The labels of the cards, by where their middles lie: from left to right, and then down.
+pub fn letters_on_paper(svg: Str) -> Text {
+  cards(svg).sorted_by(card => down_and_across(card)).map(card => texts(card)[0]).join("")
+}
+
+fn down_and_across(card: Str) -> (Int, Int) {
+  [x, y] = between(card, "translate(", ")").words().filter_map(word => word.to_int())
+    else panic("a card isn't moved by two whole numbers")
   (y, x)
 }
 

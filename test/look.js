@@ -55,7 +55,7 @@ function touches(ring, badge) {
 
 // A reader matches a number to a ring by its color, and by its touching the ring. In outlines,
 // there's only the touch to go by.
-function lookAtRing(ring, print, props, style) {
+function lookAtRing(ring, card, props, style) {
   const area = ring.getBoundingClientRect();
   const isOnRing = (badge) => {
     const [x, y] = middleOf(badge);
@@ -64,7 +64,7 @@ function lookAtRing(ring, print, props, style) {
   const color = getComputedStyle(ring).stroke;
   const isMatch = (badge) =>
     style === "outline" ? touches(ring, badge) : isOnRing(badge) && getComputedStyle(badge).fill === color;
-  const badges = all(".badge", print).filter(isMatch);
+  const badges = all(".badge", card).filter(isMatch);
   return { numbers: badges.map(numberOn), props: propsInside(ring, props) };
 }
 
@@ -99,24 +99,24 @@ function answerRow() {
     .map((element) => element.textContent || "box");
 }
 
-function lookAtPrint(print) {
-  const picture = print.querySelector(".picture");
-  const letter = print.querySelector(".letter");
+function lookAtCard(card) {
+  const picture = card.querySelector(".picture");
+  const letter = card.querySelector(".letter");
   const border = picture.nextElementSibling;  // The picture's own box takes in what's cropped.
   return { letter: letter.textContent, letterArea: areaOf(letter), area: areaOf(border), source: picture.outerHTML };
 }
 
-function lookAtSheetPrint(print) {
-  const picture = print.querySelector(".picture");
+function lookAtSheetCard(card) {
+  const picture = card.querySelector(".picture");
   const props = all(".prop", picture).map((prop) => [nameOf(prop), lookAtProp(prop, picture)]);
-  return { ...lookAtPrint(print), props: Object.fromEntries(props) };
+  return { ...lookAtCard(card), props: Object.fromEntries(props) };
 }
 
-function lookAtKeyPrint(print, style) {
-  const props = all(".picture .prop", print);
+function lookAtKeyCard(card, style) {
+  const props = all(".picture .prop", card);
   return {
-    ...lookAtPrint(print),
-    rings: all(".link", print).map((link) => lookAtRing(link.lastChild, print, props, style)),
+    ...lookAtCard(card),
+    rings: all(".link", card).map((link) => lookAtRing(link.lastChild, card, props, style)),
     counts: Object.fromEntries(props.map((prop) => [nameOf(prop), countables(prop).filter(isInView).length])),
   };
 }
@@ -129,7 +129,7 @@ function lookAtKey(style) {
       words: reason.textContent,
       area: areaOf(reason),
     })),
-    prints: all(".print").map((print) => lookAtKeyPrint(print, style)),
+    photos: all(".print").map((card) => lookAtKeyCard(card, style)),
   };
 }
 
@@ -138,7 +138,7 @@ function lookAtSheet() {
     legend: all(".legend").map(lookAtLegendEntry),
     arrowsPointRight: all(".arrow").map(pointsRight),
     answerRow: answerRow(),
-    prints: all(".print").map(lookAtSheetPrint),
+    photos: all(".print").map(lookAtSheetCard),
   };
 }
 

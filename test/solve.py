@@ -142,17 +142,17 @@ def check_paper(page, paper):
 
 def check_layout(sheet, key, answer):
     """The photos have to lie in the right places, each with its own letter and caption."""
-    on_sheet, on_key = ("".join(photo["letter"] for photo in page["prints"]) for page in [sheet, key])
+    on_sheet, on_key = ("".join(photo["letter"] for photo in page["photos"]) for page in [sheet, key])
     assert on_sheet not in [answer, answer[::-1]], "the sheet isn't shuffled"
     assert on_sheet == "ABCDEFGH"[: len(answer)], f"the sheet reads {on_sheet}"
     assert on_key == answer, f"the key's photos read {on_key}, and not {answer}"
 
-    for photos in [sheet["prints"], key["prints"]]:
+    for photos in [sheet["photos"], key["photos"]]:
         for photo in photos:
             nearest = min(photos, key=lambda other: distance(photo["letterArea"], other["area"]))
             assert nearest is photo, f"the letter {photo['letter']} is beside photo {nearest['letter']}"
 
-    for reason, photo in zip(key["reasons"], key["prints"]):
+    for reason, photo in zip(key["reasons"], key["photos"]):
         is_below = middle(reason["area"])[1] > photo["area"]["bottom"]
         assert is_below and distance(reason["area"], photo["area"]) < 10, f"{reason['words']!r} isn't under its photo"
 
@@ -169,7 +169,7 @@ def check_instructions(case, sheet, props):
         assert min(left, right) > 0, f"the legend doesn't show {prop} twice"
         assert is_earlier(prop, {prop: left}, {prop: right}), f"the legend takes {prop} from {left} to {right}"
 
-    photo_count = len(sheet["prints"])
+    photo_count = len(sheet["photos"])
     assert sheet["answerRow"] == ["First", *["box"] * photo_count, "Last"], sheet["answerRow"]
     arrow_count = len(props) + photo_count - 1
     assert sheet["arrowsPointRight"] == [True] * arrow_count, "an arrow points back"
@@ -261,11 +261,11 @@ def circled(photo, link, style):
 def check_links(key, style, answer, counts):
     """Each link has to circle one object in both of its photos, and its caption has to give the true counts."""
     assert [reason["number"] for reason in key["reasons"]] == [str(link) for link in range(1, len(answer))]
-    assert sum(len(photo["rings"]) for photo in key["prints"]) == 2 * len(key["reasons"])
+    assert sum(len(photo["rings"]) for photo in key["photos"]) == 2 * len(key["reasons"])
     check_lines(key["lines"], link=2 * (len(answer) - 1))
     for link, reason in enumerate(key["reasons"], 1):
         first, second = answer[link - 1 : link + 1]
-        prop, again = (circled(photo, link, style) for photo in key["prints"][link - 1 : link + 1])
+        prop, again = (circled(photo, link, style) for photo in key["photos"][link - 1 : link + 1])
         assert prop == again and is_earlier(prop, counts[first], counts[second]), f"link {link} proves nothing"
         ending = f"{WORDS[prop]}: {counts[first][prop]} in {first}, then {counts[second][prop]} in {second}."
         assert reason["words"].endswith(ending), f"{reason['words']!r} should end with {ending!r}"
@@ -273,12 +273,12 @@ def check_links(key, style, answer, counts):
 
 def check_key_photos(sheet, key, answer, counts):
     """The key has to have the sheet's own photos, with nothing in them hidden by its marks."""
-    sources = {photo["letter"]: photo["source"] for photo in sheet["prints"]}
-    assert [(photo["letter"], photo["source"]) for photo in key["prints"]] == [
+    sources = {photo["letter"]: photo["source"] for photo in sheet["photos"]}
+    assert [(photo["letter"], photo["source"]) for photo in key["photos"]] == [
         (letter, sources[letter]) for letter in answer
     ], "the key's photos aren't the sheet's"
 
-    for photo in key["prints"]:
+    for photo in key["photos"]:
         uncovered = {name: count for name, count in photo["counts"].items() if count}
         assert uncovered == counts[photo["letter"]], f"the key's marks hide something in {photo['letter']}"
 
@@ -324,14 +324,14 @@ def check_page(case, page):
 
 def as_read(page, paper):
     """The page with its photos and captions in the order in which they lie, whatever their order in the file."""
-    return {**page, **{part: in_reading_order(page[part], paper) for part in ["prints", "reasons"] if part in page}}
+    return {**page, **{part: in_reading_order(page[part], paper) for part in ["photos", "reasons"] if part in page}}
 
 
 def solve(case, sheet, key):
     """Reads a puzzle off its pages, and puts it through every check. Returns each object and count in view."""
     sheet, key = as_read(sheet, case.paper), as_read(key, case.paper)
-    props = list(sheet["prints"][0]["props"])
-    counts = {photo["letter"]: counts_in(photo) for photo in sheet["prints"]}
+    props = list(sheet["photos"][0]["props"])
+    counts = {photo["letter"]: counts_in(photo) for photo in sheet["photos"]}
     answer = key["order"].replace(" → ", "")
     assert answer == ANSWERS.get((case.level, case.seed), answer), f"the answer has changed to {answer}"
 
@@ -340,7 +340,7 @@ def solve(case, sheet, key):
     check_additions(sheet, key, case.number)
     check_layout(sheet, key, answer)
 
-    for photo in sheet["prints"]:
+    for photo in sheet["photos"]:
         check_hiding(photo)
     check_things(sheet, key, case.style, counts)
     check_instructions(case, sheet, props)
