@@ -5,8 +5,10 @@ import ./camera
 import ./card
 import ./class_set { Entry }
 import ./coloring { Style }
+import ./html_file
 import ./marking_list
-import ./page { Paper }
+import ./page
+import ./papers { Paper }
 import ./picture
 import ./prop_art
 import ./puzzle { Prop, Puzzle }
@@ -25,7 +27,7 @@ pub fn draw_set(entries: [Entry], paper: Paper, style: Style) -> Text uses nothi
   keys = entries.map(
     entry => draw_page(entry.puzzle, entry.seed, paper, style, page.puzzle_number(entry.number))
   )
-  page.html_file("Answers", paper, style, marking_list.draw(entries, paper, style) + keys)
+  html_file.of("Answers", paper, style, marking_list.draw(entries, paper, style) + keys)
 }
 
 fn draw_page(made: Puzzle, seed: u64, paper: Paper, style: Style, additions: Html) -> Html {

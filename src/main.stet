@@ -6,7 +6,7 @@ import ./coloring { Style }
 import ./key
 import ./maker
 import ./marking_list
-import ./page { Paper }
+import ./papers { Paper }
 import ./saving { KeyOverSheet, ReaderGone }
 import ./sheet
 

@@ -3,7 +3,8 @@ import markup
 import ./card
 import ./class_set { Entry }
 import ./coloring { Style }
-import ./page { Paper }
+import ./page
+import ./papers { Paper }
 
 const rows_per_page = 40
 

@@ -4,7 +4,9 @@ import ./card
 import ./class_set { Entry }
 import ./coloring { Style }
 import ./evidence { Photo }
-import ./page { Paper }
+import ./html_file
+import ./page
+import ./papers { Paper }
 import ./picture
 import ./prop_art
 import ./puzzle { Level, Prop, Puzzle }
@@ -20,7 +22,7 @@ pub fn draw(made: Puzzle, seed: u64, paper: Paper = :a4, style: Style = :color) 
 }
 
 pub fn draw_set(entries: [Entry], paper: Paper, style: Style) -> Text uses nothing {
-  page.html_file(title, paper, style, entries.map(entry => draw_numbered(entry, paper, style)))
+  html_file.of(title, paper, style, entries.map(entry => draw_numbered(entry, paper, style)))
 }
 
 fn draw_numbered(entry: Entry, paper: Paper, style: Style) -> Html {
