@@ -1,17 +1,17 @@
 // Puts a set's pages in one HTML file.
 import markup
 import ./coloring { Style }
-import ./papers { Paper }
+import ./page { Format }
 
 // A browser shows the pages one below another, and prints them on a side each.
-pub fn of(title: Str, paper: Paper, style: Style, pages: [Html]) -> Text {
+pub fn of(title: Str, format: Format, pages: [Html]) -> Text {
   html: Html = """
     <!doctype html>
     <html lang='en'>
     <meta charset='utf-8'>
     <title>{title}</title>
-    {paper.page_rule}
-    {layout_style(style)}
+    {format.paper.page_rule}
+    {layout_style(format.style)}
     <body>
     {pages}
     </body>

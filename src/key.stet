@@ -7,8 +7,7 @@ import ./class_set { Entry }
 import ./coloring { Style }
 import ./html_file
 import ./marking_list
-import ./page
-import ./papers { Paper }
+import ./page { Format }
 import ./picture
 import ./prop_art
 import ./puzzle { Prop, Puzzle }
@@ -17,20 +16,20 @@ const link_colors: List<Text> = [
   "#d0142c", "#1160c4", "#0d7d3b", "#8a2bb8", "#c25400", "#00747f", "#c2187a",
 ]
 
-pub fn draw(made: Puzzle, seed: u64, paper: Paper = :a4, style: Style = :color) -> Text
-    uses nothing {
-  page.svg_file(draw_page(made, seed, paper, style, ""))
+pub fn draw(made: Puzzle, seed: u64, format: Format) -> Text uses nothing {
+  page.svg_file(draw_page(made, seed, format, ""))
 }
 
 // The marking list, and then each puzzle's key.
-pub fn draw_set(entries: [Entry], paper: Paper, style: Style) -> Text uses nothing {
+pub fn draw_set(entries: [Entry], format: Format) -> Text uses nothing {
   keys = entries.map(
-    entry => draw_page(entry.puzzle, entry.seed, paper, style, page.puzzle_number(entry.number))
+    entry => draw_page(entry.puzzle, entry.seed, format, page.puzzle_number(entry.number))
   )
-  html_file.of("Answers", paper, style, marking_list.draw(entries, paper, style) + keys)
+  html_file.of("Answers", format, marking_list.draw(entries, format) + keys)
 }
 
-fn draw_page(made: Puzzle, seed: u64, paper: Paper, style: Style, additions: Html) -> Html {
+fn draw_page(made: Puzzle, seed: u64, format: Format, additions: Html) -> Html {
+  style = format.style
   count = made.photos.size
   var parts = List<Html>()
   for index, slot in card.slots(count, 114, 1140, 34) {
@@ -41,7 +40,7 @@ fn draw_page(made: Puzzle, seed: u64, paper: Paper, style: Style, additions: Htm
   }
 
   order = made.places.map(place => "{card.label(place)}").join(" → ")
-  page.of_puzzle("The Snapshots in Order", made.level, seed, paper, style, """
+  page.of_puzzle("The Snapshots in Order", made.level, seed, format, """
     <text class='order' x='{page.center}' y='92' font-size='24' font-weight='bold'>{order}</text>
     <text x='{page.center}' y='114'>Each pair of circles with the same number shows why one photo comes before the next.</text>
     {parts}{additions}

@@ -1,4 +1,6 @@
 import ./maker
+import ./page { a4_in_color }
+import ./papers { Paper }
 import ./puzzle { Level }
 import ./svg_reading {
   cards, letters_on_paper, not_black_or_white, pages, placing, text_colors, texts,
@@ -10,7 +12,7 @@ test "the key has the photos in order, with a circle for each of their links" (
   style: Style,
 ) {
   made = maker.make(level, seed)
-  svg = draw(made, seed, style: style)
+  svg = draw(made, seed, Format { paper: :a4, style })
   drawn = cards(svg)
   expect drawn.size == level.photo_count
   for index, shown in drawn {
@@ -29,10 +31,10 @@ test "the key has the photos in order, with a circle for each of their links" (
 
 // If this fails, sheets that were printed earlier have lost their keys.
 test "a level and a seed keep their answer" {
-  expect draw(maker.make(:easy, 3), 3).contains(">E → A → C → B → D<")
-  expect draw(maker.make(:medium, 12), 12).contains(">C → F → D → A → B → E<")
+  expect draw(maker.make(:easy, 3), 3, a4_in_color).contains(">E → A → C → B → D<")
+  expect draw(maker.make(:medium, 12), 12, a4_in_color).contains(">C → F → D → A → B → E<")
 
-  svg = draw(maker.make(:hard, 3), 3)
+  svg = draw(maker.make(:hard, 3), 3, a4_in_color)
   expect svg.contains(">D → B → H → C → A → E → G → F<")
   expect svg.contains(">Flowers in the painting: 2 in D, then 3 in B.<")
   expect svg.contains(">Wrapped presents: 3 in A, then 2 in E.<")
@@ -43,7 +45,7 @@ test "the key gives the order, numbers its links from 1, and ends with its level
   seed: u64,
 ) {
   made = maker.make(level, seed)
-  svg = draw(made, seed)
+  svg = draw(made, seed, a4_in_color)
   letters = made.places.map(place => "{"ABCDEFGH"[place..place + 1]}")
   expect texts(svg)[1] == letters.join(" → ")
   expect letters_on_paper(svg) == letters.join("")
@@ -86,17 +88,15 @@ fn expected_reason(made: Puzzle, index: Size, letters: [Text]) -> Text {
 
 test "a set's keys follow its list, and each is the single one with just its number added" (
   seed: u64,
-  paper: Paper,
-  style: Style,
+  format: Format,
 ) {
   entries = class_set.make(:mixed, 3, seed)
-  drawn = pages(draw_set(entries, paper, style))
-  expect drawn.size == 4 and drawn[0] == page.svg_file(marking_list.draw(entries, paper, style)[0])
+  drawn = pages(draw_set(entries, format))
+  expect drawn.size == 4 and drawn[0] == page.svg_file(marking_list.draw(entries, format)[0])
   for index, entry in entries {
     number = page.puzzle_number(index + 1).into_text()
     (before, some(after)) = drawn[index + 1].cut_text(number) else panic("it has no number")
-    expect before + after
-      == draw(maker.make(Level.all[index], entry.seed), entry.seed, paper, style)
+    expect before + after == draw(maker.make(Level.all[index], entry.seed), entry.seed, format)
   }
 }
 
@@ -106,7 +106,7 @@ test "in outline, a key is black and white, with the same words and things in th
   paper: Paper,
 ) {
   made = maker.make(level, seed)
-  svg = draw(made, seed, paper, :outline)
+  svg = draw(made, seed, Format { paper, style: :outline })
   expect not_black_or_white(svg) == [] and text_colors(svg) == ["#000"]
-  expect placing(svg) == placing(draw(made, seed, paper, :color))
+  expect placing(svg) == placing(draw(made, seed, Format { paper, style: :color }))
 }

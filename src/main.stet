@@ -6,6 +6,7 @@ import ./coloring { Style }
 import ./key
 import ./maker
 import ./marking_list
+import ./page { Format }
 import ./papers { Paper }
 import ./saving { KeyOverSheet, ReaderGone }
 import ./sheet
@@ -47,18 +48,18 @@ fn is_svg_name(file: cli.File?) -> Bool {
 // A random seed is kept short, since people copy it from the foot of the sheet.
 fn choose_seed(options: Options) -> u64 { options.seed else u64(Random.below(1_000_000)) }
 
-fn run_single(options: Options, paper: Paper, style: Style) {
+fn run_single(options: Options, format: Format) {
   // Both pages are of the one puzzle that was asked for, and are given the seed that made it.
   claim maker.make.calls.size <= 1
   claim before maker.make(level, seed) {
     level.name == options.level.name and (options.seed is none or options.seed == seed)
   }
 
-  claim before sheet.draw(drawn, shown) { maker.make(seed: shown) returned drawn }
-  claim before key.draw(drawn, shown) { maker.make(seed: shown) returned drawn }
+  claim before sheet.draw(drawn, shown, _) { maker.make(seed: shown) returned drawn }
+  claim before key.draw(drawn, shown, _) { maker.make(seed: shown) returned drawn }
 
-  claim before sheet.draw(_, _, _, used) { used == style }
-  claim before key.draw(_, _, _, used) { used == style }
+  claim before sheet.draw(_, _, used) { used == format }
+  claim before key.draw(_, _, used) { used == format }
 
   level = options.level.level else panic("only a set can be mixed")
   seed = choose_seed(options)
@@ -66,24 +67,24 @@ fn run_single(options: Options, paper: Paper, style: Style) {
   saving.save(
     options.out?.path(),
     options.key?.path(),
-    () => sheet.draw(made, seed, paper, style),
-    () => key.draw(made, seed, paper, style),
+    () => sheet.draw(made, seed, format),
+    () => key.draw(made, seed, format),
   )
 }
 
-fn run_set(options: Options, count: Count, paper: Paper, style: Style) {
+fn run_set(options: Options, count: Count, format: Format) {
   // The sheets, the keys and the list are all of the one set that was asked for.
   claim class_set.make.calls.size <= 1
   claim before class_set.make(difficulty, size, seed) {
     difficulty == options.level and size == count and (options.seed is none or options.seed == seed)
   }
 
-  claim before sheet.draw_set(drawn, _, _) { class_set.make returned drawn }
-  claim before key.draw_set(drawn, _, _) { class_set.make returned drawn }
+  claim before sheet.draw_set(drawn, _) { class_set.make returned drawn }
+  claim before key.draw_set(drawn, _) { class_set.make returned drawn }
   claim before marking_list.as_text(listed) { class_set.make returned listed }
 
-  claim before sheet.draw_set(_, _, used) { used == style }
-  claim before key.draw_set(_, _, used) { used == style }
+  claim before sheet.draw_set(_, used) { used == format }
+  claim before key.draw_set(_, used) { used == format }
 
   entries = class_set.make(options.level, count, choose_seed(options))
   if options.list {
@@ -94,27 +95,27 @@ fn run_set(options: Options, count: Count, paper: Paper, style: Style) {
   saving.save(
     options.out?.path(),
     options.key?.path(),
-    () => sheet.draw_set(entries, paper, style),
-    () => key.draw_set(entries, paper, style),
+    () => sheet.draw_set(entries, format),
+    () => key.draw_set(entries, format),
   )
 }
 
 fn run(options: Options) {
   // Without --count, no seed is passed over, since only one is tried.
   claim if options.count is none { maker.make.calls.size <= 1 }
-  claim before run_single(given, _, _) { options.count is none and identical(given, options) }
-  claim before run_set(given, count, _, _) { options.count == count and identical(given, options) }
+  claim before run_single(given, _) { options.count is none and identical(given, options) }
+  claim before run_set(given, count, _) { options.count == count and identical(given, options) }
 
   // The pages are in outlines just when that was asked for.
-  claim before run_single(_, _, used) { (used == :outline) == options.outline }
-  claim before run_set(_, _, _, used) { (used == :outline) == options.outline }
+  claim before run_single(_, used) { (used.style == :outline) == options.outline }
+  claim before run_set(_, _, used) { (used.style == :outline) == options.outline }
 
-  paper = options.paper else :a4
   style: Style = if options.outline { :outline } else { :color }
+  format = Format { paper: options.paper else :a4, style }
   if options.count is some(count) {
-    run_set(options, count, paper, style)
+    run_set(options, count, format)
   } else {
-    run_single(options, paper, style)
+    run_single(options, format)
   }
 }
 

@@ -1,12 +1,19 @@
 // These tests run the real main on a simulated machine, to see which pages it makes. options.tests,
 // saving.tests and checksums.tests run it too, with the helpers that are here.
 import server/scenarios { CommandResult, main_host, read_file, run_command, write_file }
+import ./page { a4_in_color }
 import ./puzzle { Level }
 import ./svg_reading { letters_on_paper, not_black_or_white, pages, placing, texts }
 
 pub fn with_tool(scene: fn()) { scenarios.run(main, autostart: false, scene) }
 
-pub fn sheet_of(level: Level, seed: u64) -> Text { sheet.draw(maker.make(level, seed), seed) }
+pub fn sheet_of(level: Level, seed: u64) -> Text {
+  sheet.draw(maker.make(level, seed), seed, a4_in_color)
+}
+
+pub fn key_of(level: Level, seed: u64) -> Text {
+  key.draw(maker.make(level, seed), seed, a4_in_color)
+}
 
 pub fn saved(name: Str) -> Text { read_file(name) else panic("the file wasn't saved") }
 
@@ -47,7 +54,7 @@ test "saves the key of the same puzzle as the sheet" with scenarios {
     printed = run_command("--key key.svg").stdout
     seed = seed_on(printed)
     expect printed == sheet_of(:medium, seed)
-    expect read_file("key.svg") == key.draw(maker.make(:medium, seed), seed)
+    expect read_file("key.svg") == key_of(:medium, seed)
   })
 }
 
@@ -191,8 +198,9 @@ fn drawing(svg: Str) -> Text {
 
 test "paper changes nothing that's drawn" (level: Level, seed: u64) {
   made = maker.make(level, seed)
-  expect drawing(sheet.draw(made, seed, :letter)) == drawing(sheet.draw(made, seed, :a4))
-  expect drawing(key.draw(made, seed, :letter)) == drawing(key.draw(made, seed, :a4))
+  on_letter = Format { paper: :letter, style: :color }
+  expect drawing(sheet.draw(made, seed, on_letter)) == drawing(sheet.draw(made, seed, a4_in_color))
+  expect drawing(key.draw(made, seed, on_letter)) == drawing(key.draw(made, seed, a4_in_color))
 }
 
 // Outlines

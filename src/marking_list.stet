@@ -2,9 +2,7 @@
 import markup
 import ./card
 import ./class_set { Entry }
-import ./coloring { Style }
-import ./page
-import ./papers { Paper }
+import ./page { Format }
 
 const rows_per_page = 40
 
@@ -20,24 +18,24 @@ pub fn as_text(entries: [Entry]) -> Text {
   entries.map(entry => cells(entry).join(" ") + "\n").join("")
 }
 
-pub fn draw(entries: [Entry], paper: Paper, style: Style) -> List<Html> {
-  entries.chunks(rows_per_page).map(on_page => draw_page(on_page, paper, style))
+pub fn draw(entries: [Entry], format: Format) -> List<Html> {
+  entries.chunks(rows_per_page).map(on_page => draw_page(on_page, format))
 }
 
-fn draw_page(entries: [Entry], paper: Paper, style: Style) -> Html {
+fn draw_page(entries: [Entry], format: Format) -> Html {
   var rows = List<Html>()
   for i, entry in entries {
     y = 144 + 26 * i
 
     // In color, every other row is shaded, to lead the eye across.
-    if style == :color and i % 2 == 1 {
+    if format.style == :color and i % 2 == 1 {
       rows.push("<rect x='120' y='{y - 19}' width='600' height='26' fill='#f7f1e6'/>")
     }
 
     rows.push(draw_row(cells(entry), y))
   }
 
-  page.headed("Answers", paper, style, """
+  page.headed("Answers", format, """
     <g font-size='18'>
     <g font-weight='bold'>{draw_row(["Puzzle", "Level", "Seed", "Answer"], 110)}</g>
     <rect x='120' y='120' width='600' height='1.5'/>

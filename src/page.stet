@@ -4,6 +4,9 @@ import ./coloring { Style }
 import ./papers { Paper }
 import ./puzzle { Level }
 
+// How a run's pages look. It has no part in what's on them.
+pub data Format { paper: Paper, style: Style }
+
 // Every page is drawn to fill A4, and is scaled to fit the other paper.
 pub const width = Paper.a4.units_across
 const height = Paper.a4.units_down
@@ -13,15 +16,8 @@ pub const margin = 32
 pub fn svg_file(svg: Html) -> Text { svg.xml() + "\n" }
 
 // A sheet or a key, which has its level and seed at the foot.
-pub fn of_puzzle(
-  title: Str,
-  level: Level,
-  seed: u64,
-  paper: Paper,
-  style: Style,
-  body: Html,
-) -> Html {
-  headed(title, paper, style, """
+pub fn of_puzzle(title: Str, level: Level, seed: u64, format: Format, body: Html) -> Html {
+  headed(title, format, """
     {body}
     <text x='{center}' y='{height - 24}' font-size='12' font-style='italic'>Level: {level.name}. Seed: {seed}.</text>
     """)
@@ -33,7 +29,8 @@ pub fn puzzle_number(number: Int) -> Html {
   "<text class='number' x='{width - 48}' y='50' font-size='18' font-weight='bold' text-anchor='end'>Puzzle {number}</text>"
 }
 
-pub fn headed(title: Str, paper: Paper, style: Style, body: Html) -> Html {
+pub fn headed(title: Str, format: Format, body: Html) -> Html {
+  Format { paper, style } = format
   """
     <svg xmlns='http://www.w3.org/2000/svg' width='{paper.width}' height='{paper.height}' viewBox='0 0 {width} {paper.units_down}'
      font-family='Georgia, Liberation Serif, serif' font-size='15' text-anchor='middle' fill='{style.ink}'>

@@ -3,9 +3,9 @@
 import file_details
 import server/scenarios { CommandResult, main_host, read_file, run_command, write_file }
 import ./class_set
-import ./key
-import ./main { all_files, saved, sheet_of, with_tool }
+import ./main { all_files, key_of, saved, sheet_of, with_tool }
 import ./maker
+import ./page { Format, a4_in_color }
 import ./sheet
 
 // Replacing files
@@ -15,7 +15,7 @@ test "existing files are replaced" with scenarios {
     for name in ["sheet.svg", "key.svg"] { write_file(name, "old ".repeat(50_000)) }
     expect run_command("-s 7 -o sheet.svg -k key.svg") == CommandResult {}
     expect read_file("sheet.svg") == sheet_of(:medium, 7)
-    expect read_file("key.svg") == key.draw(maker.make(:medium, 7), 7)
+    expect read_file("key.svg") == key_of(:medium, 7)
   })
 }
 
@@ -31,7 +31,7 @@ test "saved files keep their permissions, and links stay links" with scenarios {
     })
 
     done = run_command("-s 7 -k key_link {out}")
-    expect done.exit_code == 0 and saved("key") == key.draw(maker.make(:medium, 7), 7)
+    expect done.exit_code == 0 and saved("key") == key_of(:medium, 7)
     expect (if out == "" { done.stdout } else { saved("sheet") }) == sheet_of(:medium, 7)
     main_host().run_function(() => {
       expect file_details.metadata("sheet", follow: false)?.mode == 0o664
@@ -63,7 +63,8 @@ test "with --outline, the key still isn't saved over the sheet" with scenarios {
         stderr: "snapshots: the key wasn't saved, since --key names the sheet's file\n",
       }
 
-    expect saved("page.svg") == sheet.draw(maker.make(:easy, 158), 158, :a4, :outline)
+    format = Format { paper: :a4, style: :outline }
+    expect saved("page.svg") == sheet.draw(maker.make(:easy, 158), 158, format)
   })
 }
 
@@ -178,7 +179,7 @@ test "however much room the disk has, both pages are saved or neither is" with s
   has_old_files = each(false, true)
   is_printed = each(false, true)
   sheet_svg = sheet_of(:easy, 1)
-  key_svg = key.draw(maker.make(:easy, 1), 1)
+  key_svg = key_of(:easy, 1)
   for_sheet = if is_printed { 0 } else { sheet_svg.size }
   needed = for_sheet + key_svg.size
   room = each(0, 1, for_sheet / 2, for_sheet, needed - key_svg.size / 2, needed - 1, needed)
@@ -225,7 +226,7 @@ test "a set's files fail as a single puzzle's do" with scenarios {
     expect single.exit_code != 0 and run_command("-s 7 --count 2 {files}") == single
     expect read_file("key") is none
     if single.exit_code == 2 {
-      expect saved("page") == sheet.draw_set(class_set.make(:medium, 2, 7), :a4, :color)
+      expect saved("page") == sheet.draw_set(class_set.make(:medium, 2, 7), a4_in_color)
     } else {
       expect read_file("page") is none
     }

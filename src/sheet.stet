@@ -5,8 +5,7 @@ import ./class_set { Entry }
 import ./coloring { Style }
 import ./evidence { Photo }
 import ./html_file
-import ./page
-import ./papers { Paper }
+import ./page { Format }
 import ./picture
 import ./prop_art
 import ./puzzle { Level, Prop, Puzzle }
@@ -16,19 +15,22 @@ const title = "Put the Snapshots in Order"
 // How far each card is turned, by its place on the sheet.
 const tilts = [-1.4, 1.0, 0.9, -1.2, -0.7, 1.4, 1.2, -0.8]
 
-pub fn draw(made: Puzzle, seed: u64, paper: Paper = :a4, style: Style = :color) -> Text
-    uses nothing {
-  page.svg_file(draw_shuffled(made.level, made.props, made.shuffled(), seed, paper, style, ""))
+pub fn draw(made: Puzzle, seed: u64, format: Format) -> Text uses nothing {
+  page.svg_file(draw_page(made, seed, format, ""))
 }
 
-pub fn draw_set(entries: [Entry], paper: Paper, style: Style) -> Text uses nothing {
-  html_file.of(title, paper, style, entries.map(entry => draw_numbered(entry, paper, style)))
+pub fn draw_set(entries: [Entry], format: Format) -> Text uses nothing {
+  html_file.of(title, format, entries.map(entry => draw_numbered(entry, format)))
 }
 
-fn draw_numbered(entry: Entry, paper: Paper, style: Style) -> Html {
-  made = entry.puzzle
-  additions: Html = "{page.puzzle_number(entry.number)}{name_line(style)}"
-  draw_shuffled(made.level, made.props, made.shuffled(), entry.seed, paper, style, additions)
+fn draw_numbered(entry: Entry, format: Format) -> Html {
+  additions: Html = "{page.puzzle_number(entry.number)}{name_line(format.style)}"
+  draw_page(entry.puzzle, entry.seed, format, additions)
+}
+
+fn draw_page(made: Puzzle, seed: u64, format: Format, additions: Html) -> Html {
+  body = draw_shuffled(made.level, made.props, made.shuffled(), format.style)
+  page.of_puzzle(title, made.level, seed, format, "{body}{additions}")
 }
 
 // The line is just over 50 mm long on Letter. It can't be much longer, or start further in, without
@@ -41,25 +43,17 @@ fn name_line(style: Style) -> Html {
 }
 
 // This isn't told the answer, so it can't give that away by a tilt, the cat or the file's order.
-fn draw_shuffled(
-  level: Level,
-  props: [Prop],
-  photos: [Photo],
-  seed: u64,
-  paper: Paper,
-  style: Style,
-  additions: Html,
-) -> Html {
+fn draw_shuffled(level: Level, props: [Prop], photos: [Photo], style: Style) -> Html {
   var cards = List<Html>()
   for place, slot in card.slots(photos.size, 214, 1088, 14) {
     cards.push(card.draw(props, photos[place], place, slot, tilts[place], style, ""))
   }
 
-  page.of_puzzle(title, level, seed, paper, style, """
+  """
     <text x='{page.center}' y='86'>Oops! Somebody dropped the party photos. In what order were they taken? {advice(level)}</text>
     <text x='{page.center}' y='106'>Count the things below. They may pause, but they never go back. The guests and the cat prove nothing.</text>
-    {legend(props, style)}{cards}{answer_boxes(photos.size, style)}{additions}
-    """)
+    {legend(props, style)}{cards}{answer_boxes(photos.size, style)}
+    """
 }
 
 table advice(level: Level) -> Str {

@@ -1,5 +1,7 @@
 import ./camera { Station }
 import ./maker
+import ./page { a4_in_color }
+import ./papers { Paper }
 import ./solving { is_enough }
 import ./svg_reading {
   attribute_names, between, cards, letters_on_paper, not_black_or_white, open_tags, pages, placing,
@@ -12,7 +14,7 @@ test "the sheet has the photos in their shuffled places, lettered from A" (
   style: Style,
 ) {
   made = maker.make(level, seed)
-  svg = draw(made, seed, style: style)
+  svg = draw(made, seed, Format { paper: :a4, style })
   drawn = cards(svg)
   expect drawn.size == level.photo_count
   for index, place in made.places {
@@ -26,7 +28,7 @@ test "on paper, the sheet reads from A, which is never the answer or its reverse
   seed: u64,
 ) {
   made = maker.make(level, seed)
-  on_paper = letters_on_paper(draw(made, seed))
+  on_paper = letters_on_paper(draw(made, seed, a4_in_color))
   expect on_paper == "ABCDEFGH"[..level.photo_count]
 
   answer = made.places.map(place => "{card.label(place)}")
@@ -35,7 +37,7 @@ test "on paper, the sheet reads from A, which is never the answer or its reverse
 
 test "the legend explains just the objects that are at this party" {
   made = maker.make(each(Level.all), 1)
-  svg = draw(made, 1)
+  svg = draw(made, 1, a4_in_color)
   for prop in Prop.all {
     expect svg.contains(how_it_changes(prop)) == made.props.has(prop)
   }
@@ -68,7 +70,7 @@ test "the legend's words and pictures both run forward in time" {
 
 test "there's an answer box for each photo, from First on the left to Last on the right" {
   level = each(Level.all)
-  svg = draw(maker.make(level, 1), 1)
+  svg = draw(maker.make(level, 1), 1, a4_in_color)
   box = "width='44' height='44'"
   expect svg.count(box) == level.photo_count
   expect x_at(svg, ">First<") < x_at(svg, box)
@@ -79,7 +81,7 @@ test "the sheet gives its level's advice, and ends with its level and seed" (
   level: Level,
   seed: u64,
 ) {
-  words = texts(draw(maker.make(level, seed), seed))
+  words = texts(draw(maker.make(level, seed), seed, a4_in_color))
   hint = if level == :easy {
     "One thing is enough to tell you."
   } else {
@@ -120,7 +122,7 @@ test "every sentence on a sheet is true of its puzzle" (seed: u64) {
   labels: List<Text> = ["Put the Snapshots in Order", "First", "Last"]
     + made.props.map(prop => "{how_it_changes(prop)}")
     + made.places.map(place => "{card.label(place)}")
-  said = texts(draw(made, seed)).filter(words => not labels.has(words))
+  said = texts(draw(made, seed, a4_in_color)).filter(words => not labels.has(words))
   expect said.flat_map(words => sentences(words)).filter(one => not is_true_of(made, seed, one))
     == []
 }
@@ -129,7 +131,7 @@ test "an easy sheet with two things in every photo only says that one is enough"
   made = maker.make(:easy, 19)
   in_them_all = [0, 1, 2, 3].filter(station => made.photos.all(photo => photo.view.shows(station)))
   expect in_them_all.map(station => made.props[station]) == [:candles, :scarf]
-  expect texts(draw(made, 19))[1].cut('?').1 == " One thing is enough to tell you."
+  expect texts(draw(made, 19, a4_in_color))[1].cut('?').1 == " One thing is enough to tell you."
 }
 
 // None of these can make what's inside an element see-through, as opacity, a style or a mask can.
@@ -141,7 +143,7 @@ const harmless_attributes: List<Text> = [
 test "nothing on the sheet lets an object show through a guest" {
   made = maker.make(each(Level.all), 1)
   paper = each(Paper.all)
-  whole = draw(made, 1, paper, each(Style.all))
+  whole = draw(made, 1, Format { paper, style: each(Style.all) })
 
   // This one style is about the paper, and can't reach any element.
   page_style = "<style>@page \{ size: letter; margin: 0 }</style>"
@@ -159,18 +161,16 @@ test "nothing on the sheet lets an object show through a guest" {
 
 test "each sheet in a set is the single one, with just its number and a name line added" (
   seed: u64,
-  paper: Paper,
-  style: Style,
+  format: Format,
 ) {
   entries = class_set.make(:mixed, 3, seed)
-  sheets = pages(draw_set(entries, paper, style))
+  sheets = pages(draw_set(entries, format))
   expect sheets.size == 3
   for index, entry in entries {
-    additions = page.puzzle_number(index + 1).text() + name_line(style).text()
+    additions = page.puzzle_number(index + 1).text() + name_line(format.style).text()
     expect texts(additions) == ["Puzzle {index + 1}", "Name:"]
     (before, some(after)) = sheets[index].cut_text(additions) else panic("nothing was added")
-    expect before + after
-      == draw(maker.make(Level.all[index], entry.seed), entry.seed, paper, style)
+    expect before + after == draw(maker.make(Level.all[index], entry.seed), entry.seed, format)
   }
 }
 
@@ -181,7 +181,7 @@ test "the sheets' file has nothing else but a title and the pages' layout" {
     (Style.color, "body \{ background: #ddd } body > svg \{ margin: 4mm auto }"),
     (Style.outline, "body > svg \{ margin: 4mm auto; outline: 1px solid #000 }"),
   )
-  var rest = draw_set(class_set.make(:easy, 2, 1), paper, style)
+  var rest = draw_set(class_set.make(:easy, 2, 1), Format { paper, style })
   for svg in pages(rest) { rest = rest.replace(svg.trim(), "") }
 
   expect rest.lines() == [
@@ -209,7 +209,7 @@ test "in outline, a sheet is black and white, with the same words and things in 
   paper: Paper,
 ) {
   made = maker.make(level, seed)
-  svg = draw(made, seed, paper, :outline)
+  svg = draw(made, seed, Format { paper, style: :outline })
   expect not_black_or_white(svg) == [] and text_colors(svg) == ["#000"]
-  expect placing(svg) == placing(draw(made, seed, paper, :color))
+  expect placing(svg) == placing(draw(made, seed, Format { paper, style: :color }))
 }
