@@ -54,9 +54,14 @@ pub fn draw(
   style: Style,
   marks: Html,
 ) -> Html {
+  shadow: Html = match style {
+    :color => "<rect x='3' y='3' width='{width}' height='{height}' rx='3' fill='#ddd5cb'/>"
+    :outline => ""
+  }
+
   """
     <g class='print' transform='translate({slot.x} {slot.y}) rotate({degrees}) scale({slot.scale.to_fixed(3)}) translate({-width / 2} {-height / 2})'>
-    {style.choose("<rect x='3' y='3' width='{width}' height='{height}' rx='3' fill='#ddd5cb'/>")}
+    {shadow}
     <rect width='{width}' height='{height}' rx='3' fill='{style.fill("#fffdf8")}' stroke='{style.stroke("#a89c8f")}'/>
     <text class='letter' x='18' y='36' font-size='28' font-weight='bold'>{label(place)}</text>
     <g transform='translate(36 8)'>{picture.draw(props, photo, place, style)}

@@ -1,9 +1,14 @@
 // Whether the pages are in color, or in black lines on white like a coloring book's.
-import markup
+//
+// A shape is written once, and gets its paint from this module. Where the styles differ in any
+// other way, the drawing has a `match style` around just what differs: an attribute's value, which
+// is none to leave the attribute out, or else a whole shape, which is "" to leave the shape out.
 
-pub table Style | ink: Str {
-  color         | "#40302c"
-  outline       | "#000"
+// `patch_edge` is the stroke for a patch that its color sets apart, and so needs a line only in
+// outline.
+pub table Style | ink: Str  | patch_edge: Str {
+  color         | "#40302c" | "none"
+  outline       | "#000"    | "#000"
 }
 
 // What fills a shape that would have this color. It's never "none", since a shape in outline still
@@ -15,7 +20,7 @@ pub fn Style.fill(self, color: Str) -> Str {
   }
 }
 
-// What draws a line that would have this color. In outline, even a shape with "none" gets an edge.
+// What draws a line that would have this color.
 pub fn Style.stroke(self, color: Str) -> Str {
   match self {
     :color => color
@@ -28,14 +33,5 @@ pub fn Style.width(self, thick: F64) -> F64 {
   match self {
     :color => thick
     :outline => 1.5
-  }
-}
-
-// For a part that needs more than other paint to become an outline, such as a band of color with no
-// edge. Without `outlined`, it's mere decoration, and is left out.
-pub fn Style.choose(self, take colored: Html, take outlined: Html = "") -> Html {
-  match self {
-    :color => colored
-    :outline => outlined
   }
 }

@@ -2,6 +2,7 @@
 import markup
 import ./card
 import ./class_set { Entry }
+import ./coloring { Style }
 import ./page { Format }
 
 const rows_per_page = 40
@@ -26,12 +27,7 @@ fn draw_page(entries: [Entry], format: Format) -> Html {
   var rows = List<Html>()
   for i, entry in entries {
     y = 144 + 26 * i
-
-    // In color, every other row is shaded, to lead the eye across.
-    if format.style == :color and i % 2 == 1 {
-      rows.push("<rect x='120' y='{y - 19}' width='600' height='26' fill='#f7f1e6'/>")
-    }
-
+    if i % 2 == 1 { rows.push(shading(y, format.style)) }
     rows.push(draw_row(cells(entry), y))
   }
 
@@ -41,6 +37,14 @@ fn draw_page(entries: [Entry], format: Format) -> Html {
     <rect x='120' y='120' width='600' height='1.5'/>
     {rows}</g>
     """)
+}
+
+// This goes behind every other row, to lead the eye across.
+fn shading(y: Int, style: Style) -> Html {
+  match style {
+    :color => "<rect x='120' y='{y - 19}' width='600' height='26' fill='#f7f1e6'/>"
+    :outline => ""
+  }
 }
 
 fn draw_row(words: [Text], y: Int) -> Html {

@@ -1,4 +1,3 @@
-import ./coloring { Style }
 import ./papers { Paper }
 import ./svg_reading { not_black_or_white, placing, text_colors, texts }
 

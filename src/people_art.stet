@@ -140,15 +140,24 @@ fn head(look: Look, is_facing_us: Bool, style: Style) -> Html {
 }
 
 fn face(has_glasses: Bool, style: Style) -> Html {
-  frames: Html = "<circle cx='-12' r='9'/><circle cx='12' r='9'/><path d='M-3-1h6'/>"
-  glasses: Html = match (has_glasses, style) {
-    (true, :color) => "<g fill='#fff' fill-opacity='0.4'>{frames}</g>"
-    (true, :outline) => "<g fill='#fff'>{frames}</g>"
-    (false, _) => ""
+  lens_opacity: Str? = match style {
+    :color => "0.4"
+    :outline => none
+  }
+
+  glasses: Html = if has_glasses {
+    "<g fill='#fff' fill-opacity='{lens_opacity}'><circle cx='-12' r='9'/><circle cx='12' r='9'/><path d='M-3-1h6'/></g>"
+  } else {
+    ""
+  }
+
+  cheeks: Html = match style {
+    :color => "<path d='M-21 12h1m40 0h1' stroke='#e8705f' stroke-width='10' opacity='0.35'/>"
+    :outline => ""
   }
 
   """
-    {style.choose("<path d='M-21 12h1m40 0h1' stroke='#e8705f' stroke-width='10' opacity='0.35'/>")}
+    {cheeks}
     {glasses}<path d='M-12-1v2m24-2v2' stroke-width='5'/>
     <path d='M-3 8q3 3 6 0' fill='none'/><path d='M-11 15q11 3 22 0q-3 10-11 10t-11-10z' fill='#fff'/>
     """

@@ -94,10 +94,14 @@ fn cake_slice(slice: Slice, style: Style) -> Html {
 }
 
 fn cut_face(x: Int, y: Int, style: Style) -> Html {
-  cream = "M0 12L{x} {y + 12}v5L0 17z"
+  (cream_edge, cream_edge_width): (Str?, Str?) = match style {
+    :color => ("none", none)
+    :outline => (none, "0.8")
+  }
+
   """
     <path d='M0 0L{x} {y}v28L0 28z' fill='{style.fill("#a9693b")}'/>
-    {style.choose("<path d='{cream}' fill='#fff3e6' stroke='none'/>", "<path d='{cream}' fill='#fff' stroke-width='0.8'/>")}
+    <path d='M0 12L{x} {y + 12}v5L0 17z' fill='{style.fill("#fff3e6")}' stroke='{cream_edge}' stroke-width='{cream_edge_width}'/>
     """
 }
 
@@ -117,11 +121,12 @@ fn scarf(stripe_count: Int, style: Style) -> Html {
 }
 
 fn stitches(y: Int, style: Style) -> Html {
-  row = "M-15 {y}l3 5 3-5m6 0l3 5 3-5m6 0l3 5 3-5"
-  match style {
-    :color => "<path d='{row}' fill='none' stroke-width='0.8' opacity='0.4'/>"
-    :outline => "<path d='{row}' fill='none' stroke-width='0.8'/>"
+  opacity: Str? = match style {
+    :color => "0.4"
+    :outline => none
   }
+
+  "<path d='M-15 {y}l3 5 3-5m6 0l3 5 3-5m6 0l3 5 3-5' fill='none' stroke-width='0.8' opacity='{opacity}'/>"
 }
 
 const balloon_spots = [(0, 179), (-29, 191), (29, 191), (0, 219), (-29, 231), (29, 231)]
@@ -177,7 +182,7 @@ fn painting(flower_count: Int, style: Style) -> Html {
   flowers = List<Html>.filled_by(flower_count, i => flower(flower_spots[i], rainbow[i], style))
   """
     <rect x='-44' y='166' width='88' height='98' fill='{style.fill("#fffdf6")}'/>
-    <path d='M-40 260v-5q10-5 20 0t20 0t20 0t20 0v5z' fill='{style.fill("#9fd48a")}' stroke='{style.stroke("none")}'/>
+    <path d='M-40 260v-5q10-5 20 0t20 0t20 0t20 0v5z' fill='{style.fill("#9fd48a")}' stroke='{style.patch_edge}'/>
     {flowers}
     """
 }

@@ -26,9 +26,14 @@ pub fn draw(props: [Prop], style: Style) -> Html {
       """)
   }
 
+  wallpaper: Html = match style {
+    :color => "<path d='M0 150h{width}' stroke='{decor.wall_stripe}' stroke-width='300' stroke-dasharray='18' stroke-linecap='butt'/>"
+    :outline => ""
+  }
+
   """
     <rect width='{width}' height='{camera.room_height}' fill='{style.fill(decor.wall)}' stroke='none'/>
-    {style.choose("<path d='M0 150h{width}' stroke='{decor.wall_stripe}' stroke-width='300' stroke-dasharray='18' stroke-linecap='butt'/>")}
+    {wallpaper}
     <g stroke='{style.stroke("#b08d62")}'><rect x='-2' y='300' width='{width + 4}' height='90' fill='{style.fill("#e2bf8f")}'/>
     <path d='M0 322h{width}M0 348h{width}'/><rect x='-2' y='290' width='{width + 4}' height='10' fill='{style.fill("#fffaf0")}'/></g>
     {bunting(props.size, style)}{furnishings}{tables(props, decor.cloth, style)}
@@ -60,13 +65,13 @@ fn wall_hanging(prop: Prop, style: Style) -> Html {
       """
     :lemonade => """
       <rect x='-40' y='88' width='80' height='68' fill='{style.fill("#cfeaf8")}'/>
-      <path d='M-40 156v-14q20-14 40-2t40-6v22z' fill='{style.fill("#a8d69a")}' stroke='{style.stroke("none")}'/>
+      <path d='M-40 156v-14q20-14 40-2t40-6v22z' fill='{style.fill("#a8d69a")}' stroke='{style.patch_edge}'/>
       <path d='M0 88v68M-40 122h80' stroke='{style.stroke("#fff")}' stroke-width='{style.width(4.0)}'/>
       <path d='M-44 86h22q0 40-22 72zM44 86h-22q0 40 22 72z' fill='{style.fill("#f0a79b")}'/><path d='M-49 86h98' stroke-width='{style.width(4.0)}'/>
       """
     :presents => """
       <ellipse cy='122' rx='24' ry='30' fill='{style.fill("#d9a93f")}'/><ellipse cy='122' rx='18' ry='24' fill='{style.fill("#fff6e2")}'/>
-      <path d='M-12 140q2-10 8-12a9 10 0 1 1 8 0q6 2 8 12q-12 10-24 0z' fill='{style.fill("#7a6a66")}' stroke='{style.stroke("none")}'/>
+      <path d='M-12 140q2-10 8-12a9 10 0 1 1 8 0q6 2 8 12q-12 10-24 0z' fill='{style.fill("#7a6a66")}' stroke='{style.patch_edge}'/>
       """
     :balloons => """
       <path d='M-20 110q0-18 20-18t20 18z' fill='{style.fill("#f7d88a")}'/><path d='M0 110v18' stroke-width='{style.width(3.0)}'/>
@@ -118,10 +123,16 @@ fn table_under(first: Station, last: Station, cloth: Str, style: Style) -> Html 
   left = camera.center_of(first) - 60
   width = camera.center_of(last) + 60 - left
   scallops = "q-5 8-10 0".repeat(width / 10)
+  top = "M{left} 294l8-30h{width - 16}l8 30z"
+  sheen: Html = match style {
+    :color => "<path d='{top}' fill='#fff' fill-opacity='0.45'/>"
+    :outline => ""
+  }
+
   """
     <g class='table'><path d='M{left + 10} 300h9v44h-9zm{width - 29} 0h9v44h-9z' fill='{style.fill("#b9854e")}'/>
     <path d='M{left} 294h{width}v22{scallops}z' fill='{style.fill(cloth)}'/>
-    <path d='M{left} 294l8-30h{width - 16}l8 30z' fill='{style.fill(cloth)}'/>
-    {style.choose("<path d='M{left} 294l8-30h{width - 16}l8 30z' fill='#fff' fill-opacity='0.45'/>")}</g>
+    <path d='{top}' fill='{style.fill(cloth)}'/>
+    {sheen}</g>
     """
 }

@@ -94,15 +94,13 @@ fn legend(props: [Prop], style: Style) -> Html {
       """)
   }
 
-  panel_width = page.width - 2 * page.margin
-  panel: Html = match style {
-    :color =>
-      "<rect x='{page.margin}' y='119' width='{panel_width}' height='90' rx='10' fill='#f7f1e6'/>"
-    :outline => "<rect x='{page.margin}' y='119' width='{panel_width}' height='90' rx='10' fill='none' stroke='#000'/>"
+  (tint, frame): (Str, Str?) = match style {
+    :color => ("#f7f1e6", none)
+    :outline => ("none", "#000")
   }
 
   """
-    {panel}
+    <rect x='{page.margin}' y='119' width='{page.width - 2 * page.margin}' height='90' rx='10' fill='{tint}' stroke='{frame}'/>
     {entries}
     """
 }
