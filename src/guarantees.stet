@@ -78,7 +78,9 @@ pub proof fn too_few_objects_fit_a_wrong_order(puzzle: Puzzle, followed: List<St
   prove every at in 1..photos.size { is_ranking(swapped(photos.size, at), photos.size) }
 }
 
-// Above the easy level, whichever object the reader follows, it fits a wrong order too.
+// Above the easy level, whichever object the reader follows, it fits a wrong order too. This
+// follows from the proof above, and no other uses it. It stays because it's SPEC.md's own rule, and
+// so would fail if the numbers in `too_few` and the table of levels were ever lowered too far.
 pub proof fn one_object_is_never_enough(puzzle: Puzzle, station: Station) {
   require puzzle.level != :easy
 

@@ -5,15 +5,22 @@ pub fn texts(svg: Str) -> List<Text> {
   svg.split_text("<text ").list()[1..].map(rest => "{between(rest, ">", "<")}")
 }
 
-// The tags that are still open at the end of `start`, from the outermost.
-pub fn open_tags(start: Str) -> List<Text> {
+// Passes on each tag in turn, with those that are open after it, from the outermost. Returns those
+// that are open at the end.
+fn walk_tags(svg: Str, visit: fn(Str, [Text])) -> List<Text> {
   var open = List<Text>()
-  for rest in start.split('<').list()[1..] {
+  for rest in svg.split('<').list()[1..] {
     tag = rest.cut('>').0
     if tag.starts_with("/") { _ = open.pop() } else if not tag.ends_with("/") { open.push(tag) }
+    visit(tag, open)
   }
 
   open
+}
+
+// The tags that are still open at the end of `start`, from the outermost.
+pub fn open_tags(start: Str) -> List<Text> {
+  walk_tags(start, (_, _) => {})
 }
 
 pub fn attribute_names(tag: Str) -> List<Text> {
@@ -45,15 +52,13 @@ expect not_black_or_white("<g fill='#fff'><path d='M0 0' stroke='red' opacity='0
 
 // The colors that the lettering is in, each of them once.
 pub fn text_colors(svg: Str) -> List<Text> {
-  var colors = List<Text>(), open = List<Text>()
-  for rest in svg.split('<').list()[1..] {
-    tag = rest.cut('>').0
-    if tag.starts_with("/") { _ = open.pop() } else if not tag.ends_with("/") { open.push(tag) }
+  var colors = List<Text>()
+  _ = walk_tags(svg, (tag, open) => {
     if tag.starts_with("text ") {
       painter = open.last_where(outer => outer.contains(" fill='")) else panic("it has no color")
       colors.push_unique(between(painter, " fill='", "'"))
     }
-  }
+  })
 
   colors
 }
