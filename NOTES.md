@@ -40,8 +40,9 @@
 - An easy sheet's hint is "One thing is enough to tell you." A second thing may be in every photo too,
   and not be enough. On the other levels the hint is "No one thing will tell you."
 - Besides the candles, the cake and the scarf, a party's objects are drawn from balloons, lemonade, a
-  painting and presents.
-- An object's count may stay the same between two photos, or jump by several.
+  painting and presents. No kind is there twice.
+- The scarf and the painting gain things to count, and the other objects lose them. A count may
+  stay the same between two photos, or jump by several.
 - Where several objects link two photos, the key circles just one of them.
 - A seed is a whole number from 0 to 2^64 - 1. One that's picked at random is below a million,
   though a set that starts there may count on past it.
