@@ -16,8 +16,10 @@ table Pinned     | options: Str                         | seeds: [u64] | checksu
   hard           | "-l hard"                            | four_seeds   | 3156665615
   hard_a4        | "-l hard --paper a4"                 | four_seeds   | 3156665615
   easy_158       | "-l easy"                            | [158]        | 3320218900
+  hard_3         | "-l hard"                            | [3]          | 2673843134
   letter         | "-l hard --paper letter"             | [77]         | 3629203257
   set            | "-l mixed --count 12"                | [1]          | 1942610441
+  long_set       | "-l mixed --count 41"                | [1]          | 3924230833
   letter_set     | "-l mixed --count 12 --paper letter" | [100]        | 656364876
   outline        | "-l medium --outline"                | [1]          | 3479878577
   outline_letter | "-l hard --paper letter --outline"   | [77]         | 4077689626

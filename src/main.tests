@@ -125,6 +125,16 @@ test "a class of thirty gets its sheets in one file, and its list and keys in an
   })
 }
 
+test "a forty-first puzzle gets a second page of the list, before the keys" with scenarios {
+  with_tool(() => {
+    expect run_command("--level mixed --seed 1 --count 41 --out class.html --key keys.html")
+      == CommandResult {}
+    keys = pages(saved("keys.html"))
+    expect pages(saved("class.html")).size == 41 and keys.size == 2 + 41
+    expect texts(keys[1])[5..] == ["41", "hard", "45", "EBDAHCFG"]
+  })
+}
+
 test "a set of one is still a set, and is on A4 unless it's told otherwise" with scenarios {
   with_tool(() => {
     printed = run_command("--level easy --seed 40 --count 1").stdout
@@ -160,6 +170,12 @@ test "--list prints a line for each puzzle" with scenarios {
       "8 easy 10 DBEAC",
     ])
     expect run_command("--level easy --seed 40 --count 1 --list") == listed(["1 easy 42 DBAEC"])
+    expect run_command("-s 0 --count 3 --list")
+      == listed(["1 medium 1 CEBDAF", "2 medium 2 DAFECB", "3 medium 3 DACBFE"])
+    expect run_command("--level mixed --seed 7 --count 2 --list")
+      == listed(["1 easy 7 CBEAD", "2 medium 8 EFBADC"])
+    expect run_command("-l mixed -s 7 --count 4 --list")
+      == listed(["1 easy 7 CBEAD", "2 easy 8 DCBEA", "3 medium 9 FBDECA", "4 hard 10 HAEBCFDG"])
     expect run_command("--level mixed --seed 19 --count 5 --list") == listed([
       "1 easy 19 DACBE",
       "2 easy 20 DCEBA",

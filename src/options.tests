@@ -15,6 +15,16 @@ test "a wrong option exits with 2, and prints no sheet" with scenarios {
   })
 }
 
+test "a seed that's too large is named, and the old sheet is kept" with scenarios {
+  with_tool(() => {
+    write_file("sheet.svg", "old sheet\n")
+    given = all_files()
+    refused = run_command("--seed 18446744073709551616 --out sheet.svg")
+    expect refused.exit_code == 2 and refused.stdout == "" and refused.stderr.contains("--seed")
+    expect all_files() == given
+  })
+}
+
 table Refused  | arguments: Str                          | reason: Str {
   legal        | "--paper legal -o out -k key"           | "--paper has to be one of a4, letter"
   legal_set    | "--count 2 --paper legal -o out -k key" | "--paper has to be one of a4, letter"
@@ -116,6 +126,14 @@ test "a name that doesn't end in .svg doesn't change what's saved" with scenario
 test "a single puzzle can be saved under a name that ends in .svg" with scenarios {
   ending = each(svg_endings)
   with_tool(() => expect_usual_pages("", "sheet{ending}", "key{ending}"))
+}
+
+test "a single puzzle is SVG, even under a name that says otherwise" with scenarios {
+  with_tool(() => {
+    expect run_command("--level hard --seed 3 --out sheet.html --key key.txt") == CommandResult {}
+    expect saved("sheet.html").starts_with("<svg ") and saved("key.txt").starts_with("<svg ")
+    expect letters_on_paper(saved("key.txt")) == "DBHCAEGF"
+  })
 }
 
 test "a folder's name may end in .svg" with scenarios {

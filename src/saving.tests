@@ -68,6 +68,15 @@ test "with --outline, the key still isn't saved over the sheet" with scenarios {
   })
 }
 
+test "a set's keys aren't saved over its sheets, which still replace the old ones" with scenarios {
+  with_tool(() => {
+    write_file("class.html", "old sheets\n")
+    refused = run_command("-l easy -s 1 --count 2 -o class.html -k ./class.html")
+    expect refused.exit_code == 2 and refused.stdout == "" and refused.stderr.contains("--key")
+    expect saved("class.html") == sheet.draw_set(class_set.make(:easy, 2, 1), a4_in_color)
+  })
+}
+
 test "the key isn't saved over the sheet by a link or in capitals, even if both are new"
     with scenarios {
   files = each("-o page -k link", "-o link -k page", "-o page -k PAGE")
